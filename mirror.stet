@@ -1,0 +1,53 @@
+// Works out when the laser is on each pixel of a line. A *step* is a pixel's place in the order
+// that the laser reaches them, so step 0 is the rightmost pixel of a backward line.
+import ./scan { LineTicks, Motion, Side }
+
+// A point in a line's time is a whole number of parts, with this many for each pixel. That makes a
+// linear sweep exact, and a sine right to 1/65,536 of a pixel.
+const parts_per_pixel = 1 << 16
+
+type Parts = Int where 0 <= it <= 1 << 28
+
+// `boundaries` has the point where each step begins, and then the end of the line.
+pub type Mirror { pub readonly width: Side, boundaries: List<Parts> }
+  where boundaries.size == width + 1
+    and boundaries[0] == 0
+    and boundaries[width] == width * parts_per_pixel
+    and every step in 0..width { boundaries[step] < boundaries[step + 1] }
+
+pub fn Mirror.new(width: Side, motion: Motion) -> Mirror {
+  claim result.width == width
+
+  Mirror { width, boundaries: List.filled_by(width + 1, step => boundary(step, width, motion)) }
+}
+
+fn boundary(step: Int, width: Side, motion: Motion) -> Parts {
+  :sine(fill) = motion else return step * parts_per_pixel
+
+  // Both run from -1 to 1 along the line.
+  position = F64(2 * step - width) / F64(width)
+  time = (position * fill).asin() / fill.asin()
+
+  half = width * parts_per_pixel / 2
+  half + ((time * F64(half)).round().to_int() else panic("a fill keeps the arcsine finite"))
+}
+
+// Returns how many ticks into a line a step begins, or the line's end for the step after the last.
+// A tick belongs to the pixel that the laser is on halfway through it, so that the two directions
+// line up.
+pub fn Mirror.first_tick(self, step: Int, duration: LineTicks) -> Int {
+  require 0 <= step <= @width
+  claim 0 <= result <= duration
+  claim if step == 0 { result == 0 }
+  claim if step == @width { result == duration }
+
+  parts = @width * parts_per_pixel
+  (2 * @boundaries[step] * duration + parts - 1) / (2 * parts)
+}
+
+// Returns the time that the laser spends on a step's pixel, where the line's average is 1.
+pub fn Mirror.dwell(self, step: Int) -> F64 {
+  require 0 <= step < @width
+
+  F64(@boundaries[step + 1] - @boundaries[step]) / F64(parts_per_pixel)
+}
