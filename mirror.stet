@@ -51,3 +51,8 @@ pub fn Mirror.dwell(self, step: Int) -> F64 {
 
   F64(@boundaries[step + 1] - @boundaries[step]) / F64(parts_per_pixel)
 }
+
+pub proof fn Mirror.steps_are_in_order(self, step: Int, duration: LineTicks) {
+  require 0 <= step < @width
+  claim @first_tick(step, duration) <= @first_tick(step + 1, duration)
+}

@@ -1,0 +1,30 @@
+const forward = Sweep { row: 0, start: 1000, duration: 40, is_backward: false }
+const backward = Sweep { ..forward, is_backward: true }
+
+fn counts(sweep: Sweep, times: [Time]) -> List<Int> {
+  photons = times.map(time => Photon { time, delay: 0 })
+  draw(Mirror(4, :linear), sweep, photons).pixels.map(pixel => pixel.count)
+}
+
+test "photons go to the pixel that the laser was on" {
+  expect counts(forward, [1000, 1009, 1009, 1010, 1039]) == [3, 1, 0, 1]
+  expect counts(forward, []) == [0, 0, 0, 0]
+}
+
+test "a backward line is turned around" {
+  expect counts(backward, [1000, 1009, 1009, 1010, 1039]) == [1, 0, 1, 3]
+}
+
+test "a pixel has the average of its delays, and a dark one has none" {
+  photons = [Photon { time: 1001, delay: 65_535 }, Photon { time: 1002, delay: 2 }]
+  pixels = draw(Mirror(2, :linear), forward, photons).pixels
+  expect pixels.map(pixel => pixel.mean_delay) == [some(32_768.5), none]
+}
+
+test "an even sample has more photons at a resonant mirror's edges, but the same brightness" {
+  sweep = Sweep { ..forward, duration: 80_000, is_backward: each(false, true) }
+  photons = List.filled_by(80_000, i => Photon { time: 1000 + i, delay: 0 })
+  pixels = draw(Mirror(8, :sine(0.95)), sweep, photons).pixels
+  expect pixels[..4].map(pixel => pixel.count) == [14_688, 9514, 8144, 7654]
+  expect pixels.all(pixel => (pixel.brightness - 10_000.0).abs() < 2.0)
+}
