@@ -1,0 +1,70 @@
+// The markers cut the stream into stretches. This decides whether a stretch is a line of the image,
+// or else why its photons are discarded.
+import ./line { Sweep }
+import ./record { Edge, Marker, frame_counter_period }
+import ./scan { Scan }
+import ./timebase { Time }
+
+pub type DiscardReason = turnaround | missing_marker | bad_timing | outside_scan
+pub type Verdict = draw(Sweep) | discard(DiscardReason)
+
+pub data TimedMarker { marker: Marker, time: Time }
+
+// Judges the stretch from one marker to the next. `from` is none at the start of the stream, and
+// `has_slipped` says whether the clock slipped on the way.
+pub fn judge(scan: Scan, from: TimedMarker?, to: TimedMarker, has_slipped: Bool) -> Verdict {
+  // **No turnaround.** A stretch is drawn exactly when it runs from the start of a row to the end
+  // of the same row in the same frame, in a time that can be trusted.
+  claim (result is :draw(_))
+    == (from is some(start)
+      and start.marker.edge == :start
+      and to.marker.edge == :end
+      and start.marker.frame == to.marker.frame
+      and start.marker.row == to.marker.row < scan.height
+      and scan.min_line_ticks <= to.time - start.time <= scan.max_line_ticks
+      and not has_slipped)
+
+  claim if result is :draw(sweep) {
+    from is some(start)
+      and sweep.start == start.time
+      and sweep.start + sweep.duration == to.time
+      and sweep.row == to.marker.row
+      and sweep.is_backward == (scan.is_bidirectional and sweep.row % 2 == 1)
+  }
+
+  first = from else return :discard(reason_beyond(to.marker, expected: :start))
+  if not follows(scan, first.marker, to.marker) { return :discard(:missing_marker) }
+  if first.marker.edge == :end { return :discard(:turnaround) }
+
+  row = to.marker.row
+  duration = to.time - first.time
+  if row >= scan.height { return :discard(:outside_scan) }
+  if has_slipped or not scan.min_line_ticks <= duration <= scan.max_line_ticks {
+    return :discard(:bad_timing)
+  }
+
+  :draw(Sweep { row, start: first.time, duration, is_backward: scan.is_backward(row) })
+}
+
+// Judges the stretch from the last marker, if there was one, to the end of the stream.
+pub fn judge_last(from: TimedMarker?) -> DiscardReason {
+  last = from else return :outside_scan
+  reason_beyond(last.marker, expected: :end)
+}
+
+// A stream should begin with a line's start and finish with a line's end. Otherwise it cuts a line.
+fn reason_beyond(outermost: Marker, expected: Edge) -> DiscardReason {
+  if outermost.edge == expected { :outside_scan } else { :missing_marker }
+}
+
+// Returns whether the scanner would send one marker straight after the other.
+fn follows(scan: Scan, before: Marker, after: Marker) -> Bool {
+  if before.edge == :start { return after == Marker { ..before, edge: :end } }
+
+  is_next_row = after.frame == before.frame and after.row == before.row + 1
+  is_next_frame = before.row >= scan.height - 1
+    and after.frame == (before.frame + 1) % frame_counter_period
+    and after.row == 0
+
+  after.edge == :start and (is_next_row or is_next_frame)
+}
