@@ -5,7 +5,9 @@ import ./record { Row }
 import ./scan { LineTicks }
 import ./timebase { Time }
 
-pub data Photon { time: Time, delay: u16 }
+// The photons that followed one laser pulse. They share a place in the image, so only their totals
+// are kept, and a device that's stuck on one tick can't fill memory.
+pub data Pulse { time: Time, count: Int, total_delay: Int }
 
 // One pass of the mirror, from a line's start marker to its end marker.
 pub data Sweep { row: Row, start: Time, duration: LineTicks, is_backward: Bool }
@@ -16,20 +18,24 @@ pub data Line { row: Row, start_time: Time, end_time: Time, pixels: List<Pixel> 
 
 pub spec fn Line.photon_count(self) -> Int { @pixels.sum(pixel => pixel.count) }
 
-pub spec fn in_time_order(photons: [Photon]) -> Bool {
-  every i in 0..photons.size {
-    every j in i..photons.size { photons[i].time <= photons[j].time }
+pub spec fn in_time_order(pulses: [Pulse]) -> Bool {
+  every i in 0..pulses.size {
+    every j in i..pulses.size { pulses[i].time <= pulses[j].time }
   }
 }
 
-// Whether a pixel holds just the photons that came from one time until another.
-spec fn holds_span(pixel: Pixel, photons: [Photon], from: Int, until: Int) -> Bool {
-  pixel.count == photons.count(photon => from <= photon.time < until)
-    and pixel.total_delay == photons.sum(photon => delay_in_span(photon, from, until))
+spec fn count_in_span(pulses: [Pulse], from: Int, until: Int) -> Int {
+  pulses.sum(pulse => if from <= pulse.time < until { pulse.count } else { 0 })
 }
 
-spec fn delay_in_span(photon: Photon, from: Int, until: Int) -> Int {
-  if from <= photon.time < until { photon.delay } else { 0 }
+spec fn delay_in_span(pulses: [Pulse], from: Int, until: Int) -> Int {
+  pulses.sum(pulse => if from <= pulse.time < until { pulse.total_delay } else { 0 })
+}
+
+// Whether a pixel holds just the photons that came from one time until another.
+spec fn holds_span(pixel: Pixel, pulses: [Pulse], from: Int, until: Int) -> Bool {
+  pixel.count == count_in_span(pulses, from, until)
+    and pixel.total_delay == delay_in_span(pulses, from, until)
 }
 
 // Returns the time that the laser reaches a step's pixel.
@@ -39,71 +45,71 @@ fn Sweep.time_of(self, mirror: Mirror, step: Int) -> Time {
   @start + mirror.first_tick(step, @duration)
 }
 
-pub fn draw(mirror: Mirror, sweep: Sweep, photons: [Photon]) -> Line {
-  proved require in_time_order(photons)
+pub fn draw(mirror: Mirror, sweep: Sweep, pulses: [Pulse]) -> Line {
+  proved require in_time_order(pulses)
 
   // **No turnaround.** No caller can put a photon from outside the sweep in the image.
-  proved require every photon in photons { 0 <= photon.time - sweep.start < sweep.duration }
+  proved require every pulse in pulses { 0 <= pulse.time - sweep.start < sweep.duration }
 
   claim result.row == sweep.row and result.pixels.size == mirror.width
 
   // **Counted once.**
-  claim result.photon_count() == photons.size
+  claim result.photon_count() == pulses.sum(pulse => pulse.count)
 
   // **Right pixel.**
   claim every step in 0..mirror.width {
     pixel = result.pixels[if sweep.is_backward { mirror.width - 1 - step } else { step }]
-    holds_span(pixel, photons, sweep.time_of(mirror, step), sweep.time_of(mirror, step + 1))
+    holds_span(pixel, pulses, sweep.time_of(mirror, step), sweep.time_of(mirror, step + 1))
   }
 
   var pixels = List<Pixel>(), next = 0
   pixels.reserve(mirror.width)
   for step in 0..mirror.width {
-    invariant pixels.size == step and pixels.sum(pixel => pixel.count) == next
-    invariant splits_at(photons, next, sweep.time_of(mirror, step))
+    invariant pixels.size == step and splits_at(pulses, next, sweep.time_of(mirror, step))
+    invariant pixels.sum(pixel => pixel.count) == pulses[..next].sum(pulse => pulse.count)
     invariant every done in 0..step {
-      holds_span(
-        pixels[done],
-        photons,
-        sweep.time_of(mirror, done),
-        sweep.time_of(mirror, done + 1),
-      )
+      holds_span(pixels[done], pulses, sweep.time_of(mirror, done), sweep.time_of(mirror, done + 1))
     }
 
     spec from = sweep.time_of(mirror, step)
     until = sweep.time_of(mirror, step + 1)
     proof mirror.steps_are_in_order(step, sweep.duration)
-    (count, total_delay) = gather(photons, next, proof_only(from), until)
+    (count, total_delay) = gather(pulses, edit next, proof_only(from), until)
     pixels.push(Pixel(count, F64(count) / mirror.dwell(step), total_delay))
-    next += count
   }
 
   if sweep.is_backward { pixels.reverse() }
   Line { row: sweep.row, start_time: sweep.start, end_time: sweep.start + sweep.duration, pixels }
 }
 
-// Whether the photons before an index are just those that came before a time.
-spec fn splits_at(photons: [Photon], index: Int, time: Int) -> Bool {
-  0 <= index <= photons.size and every i, photon in photons { (i < index) == (photon.time < time) }
+// Whether the pulses before an index are just those that came before a time.
+spec fn splits_at(pulses: [Pulse], index: Int, time: Int) -> Bool {
+  0 <= index <= pulses.size and every i, pulse in pulses { (i < index) == (pulse.time < time) }
 }
 
-// Returns the number and the total delay of the photons in a span, which begin at `first`.
-fn gather(photons: [Photon], first: Size, from: ProofOnly<Int>, until: Time) -> (Size, Int) {
-  proved require in_time_order(photons) and splits_at(photons, first, from) and from <= until
-  claim splits_at(photons, first + result.0, until)
-  claim result.0 == photons.count(photon => from <= photon.time < until)
-  claim result.1 == photons.sum(photon => delay_in_span(photon, from, until))
+// Moves `next` past the pulses of a span, and returns their count of photons and total delay.
+fn gather(pulses: [Pulse], edit next: Int, from: ProofOnly<Int>, until: Time) -> (Int, Int) {
+  proved require in_time_order(pulses) and splits_at(pulses, next, from) and from <= until
 
-  var next = first, total_delay = 0
-  while next < photons.size and photons[next].time < until {
-    invariant first <= next <= photons.size
-    invariant every i in 0..next { photons[i].time < until }
-    invariant next - first == photons[..next].count(photon => from <= photon.time < until)
-    invariant total_delay == photons[..next].sum(photon => delay_in_span(photon, from, until))
+  claim splits_at(pulses, next, until)
+  claim result.0
+    == pulses[..next].sum(pulse => pulse.count) - pulses[..old next].sum(pulse => pulse.count)
+  claim result.0 == count_in_span(pulses, from, until)
+  claim result.1 == delay_in_span(pulses, from, until)
 
-    total_delay += photons[next].delay
+  var count = 0, total_delay = 0
+  while next < pulses.size and pulses[next].time < until {
+    invariant old next <= next <= pulses.size
+    invariant every i in 0..next { pulses[i].time < until }
+    invariant count
+      == pulses[..next].sum(pulse => pulse.count) - pulses[..old next].sum(pulse => pulse.count)
+    invariant count == count_in_span(pulses[..next], from, until)
+    invariant total_delay == delay_in_span(pulses[..next], from, until)
+
+    count += pulses[next].count
+    total_delay += pulses[next].total_delay
     next += 1
   }
 
-  (next - first, total_delay)
+  (count, total_delay)
 }

@@ -2,8 +2,8 @@ const forward = Sweep { row: 0, start: 1000, duration: 40, is_backward: false }
 const backward = Sweep { ..forward, is_backward: true }
 
 fn counts(sweep: Sweep, times: [Time]) -> List<Int> {
-  photons = times.map(time => Photon { time, delay: 0 })
-  draw(Mirror(4, :linear), sweep, photons).pixels.map(pixel => pixel.count)
+  pulses = times.map(time => Pulse { time, count: 1, total_delay: 0 })
+  draw(Mirror(4, :linear), sweep, pulses).pixels.map(pixel => pixel.count)
 }
 
 test "photons go to the pixel that the laser was on" {
@@ -16,15 +16,18 @@ test "a backward line is turned around" {
 }
 
 test "a pixel has the average of its delays, and a dark one has none" {
-  photons = [Photon { time: 1001, delay: 65_535 }, Photon { time: 1002, delay: 2 }]
-  pixels = draw(Mirror(2, :linear), forward, photons).pixels
+  pulses = [
+    Pulse { time: 1001, count: 3, total_delay: 131_072 },
+    Pulse { time: 1002, count: 1, total_delay: 2 },
+  ]
+  pixels = draw(Mirror(2, :linear), forward, pulses).pixels
   expect pixels.map(pixel => pixel.mean_delay) == [some(32_768.5), none]
 }
 
 test "an even sample has more photons at a resonant mirror's edges, but the same brightness" {
   sweep = Sweep { ..forward, duration: 80_000, is_backward: each(false, true) }
-  photons = List.filled_by(80_000, i => Photon { time: 1000 + i, delay: 0 })
-  pixels = draw(Mirror(8, :sine(0.95)), sweep, photons).pixels
+  pulses = List.filled_by(80_000, i => Pulse { time: 1000 + i, count: 1, total_delay: 0 })
+  pixels = draw(Mirror(8, :sine(0.95)), sweep, pulses).pixels
   expect pixels[..4].map(pixel => pixel.count) == [14_688, 9514, 8144, 7654]
   expect pixels.all(pixel => (pixel.brightness - 10_000.0).abs() < 2.0)
 }
