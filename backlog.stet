@@ -1,0 +1,102 @@
+// Holds the photons since the last marker, until the next one shows where they belong.
+import ./line { Line, Pulse, draw, in_time_order }
+import ./mirror { Mirror }
+import ./record { Marker }
+import ./scan { Scan }
+import ./stretch { DiscardReason, TimedMarker, judge, judge_last }
+import ./timebase { Time }
+
+// What became of the photons in a stretch.
+pub type Outcome = drawn(Line, Int) | discarded(DiscardReason, Int)
+
+pub type Backlog {
+  pub readonly scan: Scan,
+  pub readonly photon_count: Int = 0,
+  mirror: Mirror,
+  last_marker: TimedMarker? = none,
+  has_slipped: Bool = false,
+  // The earlier pulses of this stretch, for as long as it could still be a line.
+  pulses: List<Pulse> = [],
+  // This is kept apart, since a marker may yet come on the same tick and claim it for the next
+  // stretch.
+  latest: Pulse = Pulse { time: 0, count: 0, total_delay: 0 },
+}
+  claim @mirror.width == @scan.width
+  claim in_time_order(@pulses) and every pulse in @pulses { pulse.time < @latest.time }
+  claim if @last_marker is some(last) {
+    last.time <= @latest.time and every pulse in @pulses { last.time <= pulse.time }
+  }
+  claim if could_be_line(@scan, @last_marker, @latest.time) {
+    @photon_count == @pulses.sum(pulse => pulse.count) + @latest.count
+  }
+
+pub fn Backlog.new(scan: Scan) -> Backlog {
+  claim result.scan.width == scan.width and result.scan.height == scan.height
+  claim result.photon_count == 0
+
+  Backlog { scan, mirror: Mirror(scan.width, scan.motion) }
+}
+
+pub fn Backlog.note_slip(edit self) { @has_slipped = true }
+
+pub fn Backlog.add_photon(edit self, time: Time, delay: u16) {
+  claim @photon_count == old @photon_count + 1
+
+  @move_to(time)
+  @photon_count += 1
+  @latest.count += 1
+  @latest.total_delay += delay
+}
+
+// Ends the stretch at a marker. Photons on the marker's own tick stay for the next stretch.
+pub fn Backlog.end_stretch(edit self, marker: Marker, time: Time) -> Outcome {
+  // **Counted once.**
+  claim match result {
+    :drawn(line, count) => line.photon_count() == count == old @photon_count - @photon_count
+    :discarded(_, count) => count == old @photon_count - @photon_count
+  }
+
+  @move_to(time)
+  count = @photon_count - @latest.count
+  to = TimedMarker { marker, time }
+  outcome: Outcome = match judge(@scan, @last_marker, to, @has_slipped) {
+    :draw(sweep) => :drawn(draw(@mirror, sweep, @pulses), count)
+    :discard(reason) => :discarded(reason, count)
+  }
+
+  @begin_stretch(to)
+  outcome
+}
+
+// Discards all that's held, as no marker will follow, and returns why and how many.
+pub fn Backlog.end_stream(edit self) -> (DiscardReason, Int) {
+  claim result.1 == old @photon_count and @photon_count == 0
+
+  discarded = (judge_last(@last_marker), @photon_count)
+  @photon_count -= @latest.count
+  @latest = Pulse { time: @latest.time, count: 0, total_delay: 0 }
+  @begin_stretch(none)
+  discarded
+}
+
+fn Backlog.begin_stretch(edit self, from: TimedMarker?) {
+  proved require if from is some(first) { first.time <= @latest.time }
+
+  @last_marker = from
+  @has_slipped = false
+  @pulses.clear()
+  @photon_count = @latest.count
+}
+
+fn Backlog.move_to(edit self, time: Time) {
+  require time >= @latest.time
+
+  if time == @latest.time { return }
+
+  passed = replace(edit @latest, Pulse { time, count: 0, total_delay: 0 })
+  if could_be_line(@scan, @last_marker, time) { @pulses.push(passed) }
+}
+
+fn could_be_line(scan: Scan, from: TimedMarker?, now: Time) -> Bool {
+  from is some(first) and first.marker.edge == :start and now - first.time <= scan.max_line_ticks
+}

@@ -1,0 +1,54 @@
+const one_row = Scan {
+  width: 2,
+  height: 1,
+  motion: :linear,
+  is_bidirectional: false,
+  min_line_ticks: 10,
+  max_line_ticks: 20,
+}
+
+const start = Marker { edge: :start, frame: 0, row: 0 }
+const end = Marker { edge: :end, frame: 0, row: 0 }
+
+fn counts(outcome: Outcome) -> List<Int>? {
+  :drawn(line, _) = outcome else return none
+  line.pixels.map(pixel => pixel.count)
+}
+
+test "a line's photons wait for its end, which sets the size of a pixel" {
+  (end_time, expected) = each((112, [0, 1]), (120, [1, 0]))
+  var backlog = Backlog(one_row)
+  _ = backlog.end_stretch(start, 100)
+  backlog.add_photon(108, 0)
+  expect backlog.photon_count == 1
+  expect counts(backlog.end_stretch(end, end_time)) == some(copy expected[..])
+}
+
+test "a line has the photons on its start's tick and none on its end's, in either order" {
+  var backlog = Backlog(one_row)
+  for time in [99, 100] { backlog.add_photon(time, 0) }
+  expect backlog.end_stretch(start, 100) == :discarded(:outside_scan, 1)
+  for time in [100, 110] { backlog.add_photon(time, 0) }
+  expect counts(backlog.end_stretch(end, 110)) == some([2, 0])
+  backlog.add_photon(110, 0)
+  expect backlog.end_stream() == (:outside_scan, 2)
+}
+
+test "a scanner that stalls doesn't fill memory" {
+  var backlog = Backlog(one_row)
+  _ = backlog.end_stretch(each(start, end), 0)
+  for time in 0..1000 { backlog.add_photon(time, 0) }
+  for _ in 0..1000 { backlog.add_photon(1000, 0) }
+  expect backlog.pulses.size <= 20 and backlog.photon_count == 2000
+}
+
+test "a slip of the clock spoils only its own stretch" {
+  var backlog = Backlog(one_row)
+  _ = backlog.end_stretch(start, 0)
+  backlog.add_photon(1, 0)
+  backlog.note_slip()
+  expect backlog.end_stretch(end, 10) == :discarded(:bad_timing, 1)
+  backlog.note_slip()
+  _ = backlog.end_stretch(start, 20)
+  expect backlog.end_stretch(end, 30) is :drawn(_, 0)
+}
