@@ -1,2 +1,104 @@
 // Sorts a scanning microscope's photon arrivals into pixels and frames.
-pub module
+import ./backlog { Backlog }
+import ./frame { Frame, Framer, photons_in }
+import ./record { Marker, Tick, decode, is_photon }
+import ./scan { Scan }
+import ./tally { Tally }
+import ./timebase { Timebase }
+
+// Turns one device's stream of records into frames.
+pub type Builder { timebase: Timebase, backlog: Backlog, framer: Framer, counts: Tally }
+  claim @framer.width == @backlog.scan.width and @framer.height == @backlog.scan.height
+  // **Counted once.**
+  claim @counts.received == @counts.placed + @counts.waiting + @counts.discarded.total()
+  claim @counts.waiting == @backlog.photon_count
+
+// The placed photons that have left in finished frames.
+pub spec fn Builder.photons_returned(self) -> Int { @counts.placed - @framer.photon_count() }
+
+export fn Builder.new(settings: Scan) -> Builder {
+  claim result.tally() == Tally {} and result.photons_returned() == 0
+
+  Builder {
+    timebase: Timebase(),
+    backlog: Backlog(settings),
+    framer: Framer(settings.width, settings.height),
+    counts: Tally {},
+  }
+}
+
+// Takes the next records, in the order that the device sent them, and returns the frames that they
+// finish. A buffer may end anywhere.
+export fn Builder.push(edit self, records: [u32]) -> List<Frame> {
+  // **Counted once.**
+  claim @tally().received == old @tally().received + records.count(is_photon)
+  claim @photons_returned() == old @photons_returned() + photons_in(result)
+
+  var finished = List<Frame>()
+  for at, word in records {
+    invariant @counts.received == old @counts.received + records[..at].count(is_photon)
+    invariant @photons_returned() == old @photons_returned() + photons_in(finished)
+
+    match decode(word) {
+      :photon(tick, delay) => @add_photon(tick, delay)
+      :marker(tick, marker) => @add_marker(tick, marker, edit finished)
+      :overflow => @timebase.overflow()
+    }
+  }
+
+  finished
+}
+
+// Ends the scan. It discards the photons that are still waiting, and returns the frame that was
+// being scanned, if there was one. The clock and the tally carry on if more records are pushed.
+export fn Builder.finish(edit self) -> List<Frame> {
+  // **Counted once.** Nothing stays behind.
+  claim @tally().received == old @tally().received and @tally().waiting == 0
+  claim @photons_returned() == old @photons_returned() + photons_in(result) == @tally().placed
+
+  (reason, count) = @backlog.end_stream()
+  @counts.discarded.add(reason, count)
+  @counts.waiting = 0
+
+  var finished = List<Frame>()
+  @framer.close(edit finished)
+  finished
+}
+
+// Returns where the photons have gone so far.
+export fn Builder.tally(self) -> Tally { @counts }
+
+fn Builder.add_photon(edit self, tick: Tick, delay: u16) {
+  @advance_clock(tick)
+  @backlog.add_photon(@timebase.now(), delay)
+  @counts.received += 1
+  @counts.waiting += 1
+}
+
+fn Builder.add_marker(edit self, tick: Tick, marker: Marker, edit finished: List<Frame>) {
+  claim @counts.received == old @counts.received
+  claim @photons_returned() - photons_in(finished)
+    == old (@photons_returned() - photons_in(finished))
+
+  @advance_clock(tick)
+  time = @timebase.now()
+  match take @backlog.end_stretch(marker, time) {
+    :drawn(whole, count) => {
+      @counts.placed += count
+      @framer.mark(marker, time, whole, edit finished)
+    }
+    :discarded(reason, count) => {
+      @counts.discarded.add(reason, count)
+      @framer.mark(marker, time, none, edit finished)
+    }
+  }
+
+  @counts.waiting = @backlog.photon_count
+}
+
+fn Builder.advance_clock(edit self, tick: Tick) {
+  if not @timebase.advance(tick) { return }
+
+  @backlog.note_slip()
+  @counts.clock_slips += 1
+}

@@ -1,0 +1,23 @@
+// Packs records as the device does, for the tests of the whole library.
+import ./scan { Scan }
+
+pub const overflow: u32 = 0xc000_0000
+
+pub fn photon(tick: Int, delay: Int = 0) -> u32 { u32(delay * 16_384 + tick) }
+
+pub fn line_start(tick: Int, frame: Int, row: Int) -> u32 {
+  0x4000_0000 + u32((frame * 4096 + row) * 16_384 + tick)
+}
+
+pub fn line_end(tick: Int, frame: Int, row: Int) -> u32 {
+  0x8000_0000 + u32((frame * 4096 + row) * 16_384 + tick)
+}
+
+pub const two_by_two = Scan {
+  width: 2,
+  height: 2,
+  motion: :linear,
+  is_bidirectional: true,
+  min_line_ticks: 10,
+  max_line_ticks: 40_000,
+}
