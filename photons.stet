@@ -1,10 +1,14 @@
 // Sorts a scanning microscope's photon arrivals into pixels and frames.
+import ./accumulator
 import ./backlog { Backlog }
 import ./frame { Frame, Framer, photons_in }
 import ./record { Marker, Tick, decode, is_photon }
 import ./scan { Scan }
 import ./tally { Tally }
 import ./timebase { Timebase }
+
+// Importing this makes its exports part of the library.
+pub type Accumulator = accumulator.Accumulator
 
 // Turns one device's stream of records into frames.
 pub type Builder { timebase: Timebase, backlog: Backlog, framer: Framer, counts: Tally }

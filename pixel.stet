@@ -13,3 +13,8 @@ pub fn Pixel.new(count: Int, brightness: F64, total_delay: Int) -> Pixel {
   mean_delay = if count == 0 { none } else { some(F64(total_delay) / F64(count)) }
   Pixel { count, brightness, total_delay, mean_delay }
 }
+
+// Returns the pixel that has the photons of both, so that each photon weighs the same in the mean.
+pub fn Pixel.plus(self, other: Pixel) -> Pixel {
+  Pixel(@count + other.count, @brightness + other.brightness, @total_delay + other.total_delay)
+}
