@@ -1,0 +1,93 @@
+// Tests what crosses between C++ and the library.
+#include <cmath>
+#include <vector>
+
+#include "expect.hpp"
+#include "photons.hpp"
+#include "records.hpp"
+
+using namespace records;
+
+static const photons::Scan two_by_two = {
+    .width = 2,
+    .height = 2,
+    .motion = photons::linear(),
+    .is_bidirectional = true,
+    .min_line_ticks = 10,
+    .max_line_ticks = 100,
+};
+
+static const std::vector<uint32_t> one_frame = {
+    overflow,
+    line_start(10, 5, 0), photon(11, 1000), photon(12, 2000), line_end(30, 5, 0),
+    photon(35, 9000),
+    line_start(40, 5, 1), photon(41, 300), line_end(60, 5, 1),
+};
+
+template <typename Call>
+static bool throws(Call call) {
+  try {
+    call();
+  } catch (const photons::Error &) {
+    return true;
+  }
+  return false;
+}
+
+static void a_frame_outlives_its_builder() {
+  photons::Frames frames = photons::Builder(two_by_two).push(one_frame);
+  EXPECT(frames.size() == 1);
+
+  const photons::Frame &frame = *frames.begin();
+  EXPECT(!photons::is_flagged(frame) && photons::scanner_counter(frame) == 5);
+  EXPECT(photons::start_time(frame) == 16394);
+
+  auto top = photons::pixels(photons::lines(frame)[0]);
+  auto bottom = photons::pixels(photons::lines(frame)[1]);
+  EXPECT(top[0].count == 2 && top[0].mean_delay.is_some && top[0].mean_delay.value == 1500);
+  EXPECT(top[1].count == 0 && !top[1].mean_delay.is_some);
+  EXPECT(bottom[0].count == 0 && bottom[1].count == 1);
+}
+
+static void a_flagged_frame_is_not_accumulated() {
+  photons::Builder builder(two_by_two);
+  photons::Accumulator sum(2, 2);
+  for (const auto &frame : builder.push(one_frame)) EXPECT(sum.add(frame));
+
+  EXPECT(builder.push({}).size() == 0);
+  EXPECT(builder.push(std::span(one_frame).first(one_frame.size() - 1)).size() == 0);
+  photons::Frames cut = builder.finish();
+  EXPECT(cut.size() == 1 && photons::is_flagged(*cut.begin()) && !sum.add(*cut.begin()));
+  EXPECT(sum.frame_count() == 1 && sum.row(0)[0].count == 2);
+
+  photons::Tally tally = builder.tally();
+  EXPECT(tally.received == 8 && tally.placed == 5 && tally.waiting == 0);
+  EXPECT(tally.discarded.turnaround == 2 && tally.discarded.missing_marker == 1);
+}
+
+static void bad_settings_throw() {
+  std::vector<photons::Scan> scans(6, two_by_two);
+  scans[0].width = 0;
+  scans[1].height = 4097;
+  scans[2].motion = photons::sine(1.0);
+  scans[3].motion = photons::sine(std::nan(""));
+  scans[4].min_line_ticks = 101;
+  scans[5].motion.kind = 9;
+  for (const auto &scan : scans) EXPECT(throws([&] { photons::Builder builder(scan); }));
+  EXPECT(throws([] { photons::Accumulator sum(-1, 2); }));
+}
+
+static void an_accumulator_survives_a_misuse() {
+  photons::Frames frames = photons::Builder(two_by_two).push(one_frame);
+  photons::Accumulator sum(3, 2);
+  EXPECT(throws([&] { sum.add(*frames.begin()); }));
+  EXPECT(throws([&] { sum.row(2); }));
+  EXPECT(sum.row(1).size() == 3);
+}
+
+int main() {
+  a_frame_outlives_its_builder();
+  a_flagged_frame_is_not_accumulated();
+  bad_settings_throw();
+  an_accumulator_survives_a_misuse();
+}

@@ -1,0 +1,14 @@
+#!/bin/sh
+# Builds the library for C++, and runs the programs in hosts/cpp/. It runs in the package's folder.
+set -eu
+
+stet build --lib c photons.stet -o dist/c
+for part in rt try; do cc -O2 -c dist/c/photons_$part.c -o dist/c/$part.o; done
+
+compile() {
+  c++ -std=c++20 -O2 -Wall -Wextra -Werror -Idist/c "hosts/cpp/$1.cpp" \
+    dist/c/rt.o dist/c/try.o dist/c/libphotons.a -pthread -o "dist/$1"
+}
+
+compile test_interface
+dist/test_interface
