@@ -10,5 +10,13 @@ compile() {
     dist/c/rt.o dist/c/try.o dist/c/libphotons.a -pthread -o "dist/$1"
 }
 
-compile test_interface
-dist/test_interface
+for source in hosts/cpp/test_*.cpp; do
+  name=$(basename "$source" .cpp)
+  compile "$name"
+  "dist/$name"
+done
+
+compile acquire
+dist/acquire dist/cells.ppm > dist/acquire.txt
+grep -qx 'Frame 5 is flagged: it has 255 of 256 lines.' dist/acquire.txt
+grep -qx 'Accumulated 11 frames.' dist/acquire.txt

@@ -1,0 +1,84 @@
+// A small acquisition program. It scans some simulated cells, adds up the good frames, and saves a
+// picture whose brightness is the sample's and whose color runs from blue to red with the delay.
+#include <cinttypes>
+#include <cstdio>
+#include <fstream>
+
+#include "microscope.hpp"
+#include "photons.hpp"
+
+constexpr int side = 256, frame_count = 12;
+
+// Each cell has a bright rim, and a nucleus that glows for longer.
+static Glow cells(double x, double y) {
+  struct Cell { double x, y, radius; };
+  for (Cell cell : {Cell{0.28, 0.3, 0.22}, {0.74, 0.42, 0.2}, {0.42, 0.77, 0.19}, {0.93, 0.88, 0.16}}) {
+    double dx = (x - cell.x) / cell.radius, dy = (y - cell.y) / cell.radius;
+    double distance = std::sqrt(dx * dx + dy * dy);
+    if (distance < 0.4) return {0.6, 3400};
+    if (distance < 0.9) return {0.3, 2200};
+    if (distance < 1.0) return {0.7, 1200};
+  }
+
+  return {0.01, 1000};
+}
+
+static bool save_picture(const photons::Accumulator &sum, const char *path) {
+  double brightest = 1;
+  for (int y = 0; y < side; y++) {
+    for (const auto &pixel : sum.row(y)) brightest = std::max(brightest, pixel.brightness);
+  }
+
+  std::ofstream file(path, std::ios::binary);
+  file << "P6 " << side << " " << side << " 255\n";
+  for (int y = 0; y < side; y++) {
+    for (const auto &pixel : sum.row(y)) {
+      double delay = pixel.mean_delay.is_some ? pixel.mean_delay.value : 0;
+      double hue = std::clamp((delay - 1000) / 2600, 0.0, 1.0);
+      for (double channel : {hue, 1 - std::abs(2 * hue - 1), 1 - hue}) {
+        file.put(uint8_t(255 * std::sqrt(channel * pixel.brightness / brightest)));
+      }
+    }
+  }
+
+  file.close();
+  return file.good();
+}
+
+int main(int argc, char **argv) {
+  if (argc != 2) {
+    std::fputs("usage: acquire PICTURE.ppm\n", stderr);
+    return 2;
+  }
+
+  Microscope microscope(side, side, cells);
+  photons::Builder builder(microscope.scan());
+  photons::Accumulator sum(side, side);
+
+  auto accumulate = [&](const photons::Frames &frames) {
+    for (const auto &frame : frames) {
+      if (sum.add(frame)) continue;
+      std::printf("Frame %" PRId64 " is flagged: it has %zu of %d lines.\n",
+                  photons::scanner_counter(frame), photons::lines(frame).size(), side);
+    }
+  };
+
+  // The device loses one marker, in frame 5.
+  for (int frame = 0; frame < frame_count; frame++) {
+    accumulate(builder.push(microscope.read_frame(frame == 5 ? 100 : -1)));
+  }
+  accumulate(builder.finish());
+
+  photons::Tally tally = builder.tally();
+  std::printf("Accumulated %" PRId64 " frames.\n", sum.frame_count());
+  std::printf("%9" PRId64 " photons received\n", tally.received);
+  std::printf("%9" PRId64 " in pixels\n", tally.placed);
+  std::printf("%9" PRId64 " in turnarounds\n", tally.discarded.turnaround);
+  std::printf("%9" PRId64 " beside a missing marker\n", tally.discarded.missing_marker);
+  std::printf("%9" PRId64 " in lines with bad timing\n", tally.discarded.bad_timing);
+  std::printf("%9" PRId64 " outside the scan\n", tally.discarded.outside_scan);
+
+  if (save_picture(sum, argv[1])) return 0;
+  std::fprintf(stderr, "Couldn't write %s.\n", argv[1]);
+  return 1;
+}

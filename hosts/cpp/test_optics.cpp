@@ -1,0 +1,62 @@
+// Scans known samples with the simulated microscope, and compares the images with the samples.
+#include "expect.hpp"
+#include "microscope.hpp"
+
+constexpr int width = 32, height = 4;
+
+static photons::Accumulator image_of(Microscope::Sample sample, int frames) {
+  Microscope microscope(width, height, sample);
+  photons::Builder builder(microscope.scan());
+  photons::Accumulator sum(width, height);
+  for (int i = 0; i < frames; i++) {
+    for (const auto &frame : builder.push(microscope.read_frame())) EXPECT(sum.add(frame));
+  }
+
+  EXPECT(sum.frame_count() == frames);
+  return sum;
+}
+
+static void a_stripe_lights_just_its_own_column_in_both_directions() {
+  for (int stripe = 0; stripe < width; stripe++) {
+    auto sum = image_of(
+        [&](double x, double) { return Glow{std::floor(x * width) == stripe ? 1.0 : 0.0, 2000}; }, 1);
+
+    for (int y = 0; y < height; y++) {
+      for (int x = 0; x < width; x++) EXPECT((sum.row(y)[x].count > 0) == (x == stripe));
+    }
+  }
+}
+
+static void light_from_the_turnaround_never_enters_the_image() {
+  Microscope microscope(width, height,
+                        [](double x, double) { return Glow{x < 0 || x > 1 ? 1.0 : 0.0, 2000}; });
+  photons::Builder builder(microscope.scan());
+  for (int lost_row = -1; lost_row < height; lost_row++) {
+    photons::Frames frames = builder.push(microscope.read_frame(lost_row));
+    EXPECT(frames.size() == 1 && photons::is_flagged(*frames.begin()) == (lost_row >= 0));
+  }
+
+  EXPECT(builder.tally().received == 5 * height * 2 * Microscope::margin);
+  EXPECT(builder.tally().placed == 0);
+}
+
+static void an_even_sample_has_an_even_brightness_and_its_own_lifetime() {
+  const int frames = 200;
+  auto sum = image_of([](double, double) { return Glow{1.0, 2500}; }, frames);
+  double average = frames * (Microscope::ticks_per_sweep - 2.0 * Microscope::margin) / width;
+  for (int y = 0; y < height; y++) {
+    EXPECT(sum.row(y)[0].count > 2 * sum.row(y)[width / 2].count);
+    for (const auto &pixel : sum.row(y)) {
+      // The fastest pixel has 92 ticks, so one tick more or less is 1.1%.
+      EXPECT(std::abs(pixel.brightness / average - 1) < 0.011);
+      // This is five standard errors.
+      EXPECT(std::abs(pixel.mean_delay.value - 2500) < 5 * 2500 / std::sqrt(pixel.count));
+    }
+  }
+}
+
+int main() {
+  a_stripe_lights_just_its_own_column_in_both_directions();
+  light_from_the_turnaround_never_enters_the_image();
+  an_even_sample_has_an_even_brightness_and_its_own_lifetime();
+}
