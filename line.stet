@@ -62,20 +62,26 @@ pub fn draw(mirror: Mirror, sweep: Sweep, pulses: [Pulse]) -> Line {
     holds_span(pixel, pulses, sweep.time_of(mirror, step), sweep.time_of(mirror, step + 1))
   }
 
-  var pixels = List<Pixel>(), next = 0
+  average_dwell = F64(sweep.duration) / F64(mirror.width)
+  var pixels = List<Pixel>(), next = 0, from = sweep.start
   pixels.reserve(mirror.width)
   for step in 0..mirror.width {
-    invariant pixels.size == step and splits_at(pulses, next, sweep.time_of(mirror, step))
+    invariant pixels.size == step and from == sweep.time_of(mirror, step)
+    invariant splits_at(pulses, next, from)
     invariant pixels.sum(pixel => pixel.count) == pulses[..next].sum(pulse => pulse.count)
     invariant every done in 0..step {
       holds_span(pixels[done], pulses, sweep.time_of(mirror, done), sweep.time_of(mirror, done + 1))
     }
 
-    spec from = sweep.time_of(mirror, step)
     until = sweep.time_of(mirror, step + 1)
     proof mirror.steps_are_in_order(step, sweep.duration)
     (count, total_delay) = gather(pulses, edit next, proof_only(from), until)
-    pixels.push(Pixel(count, F64(count) / mirror.dwell(step), total_delay))
+
+    // The dwell is the pulses that the pixel really got. Its ideal time is seldom a whole number of
+    // them, and dividing by that would leave stripes.
+    brightness = if count == 0 { 0.0 } else { F64(count) * average_dwell / F64(until - from) }
+    pixels.push(Pixel(count, brightness, total_delay))
+    from = until
   }
 
   if sweep.is_backward { pixels.reverse() }

@@ -29,5 +29,18 @@ test "an even sample has more photons at a resonant mirror's edges, but the same
   pulses = List.filled_by(80_000, i => Pulse { time: 1000 + i, count: 1, total_delay: 0 })
   pixels = draw(Mirror(8, :sine(0.95)), sweep, pulses).pixels
   expect pixels[..4].map(pixel => pixel.count) == [14_688, 9514, 8144, 7654]
-  expect pixels.all(pixel => (pixel.brightness - 10_000.0).abs() < 2.0)
+  expect pixels.all(pixel => pixel.brightness == 10_000.0)
+}
+
+test "an even sample has no stripes where pixels get only a few pulses" {
+  pulses = List.filled_by(40, i => Pulse { time: 1000 + i, count: 1, total_delay: 0 })
+  pixels = draw(Mirror(16, :linear), forward, pulses).pixels
+  expect pixels[..2].map(pixel => pixel.count) == [2, 3]
+  expect pixels.all(pixel => pixel.brightness == 2.5)
+}
+
+test "a pixel that gets no pulse is dark" {
+  pulses = [Pulse { time: 1000, count: 1, total_delay: 0 }]
+  pixels = draw(Mirror(2, :linear), Sweep { ..forward, duration: 1 }, pulses).pixels
+  expect pixels.map(pixel => pixel.brightness) == [0.0, 0.5]
 }

@@ -45,13 +45,6 @@ pub fn Mirror.first_tick(self, step: Int, duration: LineTicks) -> Int {
   (2 * @boundaries[step] * duration + parts - 1) / (2 * parts)
 }
 
-// Returns the time that the laser spends on a step's pixel, where the line's average is 1.
-pub fn Mirror.dwell(self, step: Int) -> F64 {
-  require 0 <= step < @width
-
-  F64(@boundaries[step + 1] - @boundaries[step]) / F64(parts_per_pixel)
-}
-
 pub proof fn Mirror.steps_are_in_order(self, step: Int, duration: LineTicks) {
   require 0 <= step < @width
   claim @first_tick(step, duration) <= @first_tick(step + 1, duration)

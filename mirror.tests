@@ -8,7 +8,6 @@ fn first_ticks(width: Side, motion: Motion, duration: LineTicks) -> List<Int> {
 test "a linear mirror gives each pixel the same time" {
   expect first_ticks(4, :linear, 100) == [0, 25, 50, 75, 100]
   expect first_ticks(3, :linear, 100) == [0, 33, 67, 100]
-  expect Mirror.new(3, :linear).dwell(each(0..3)) == 1.0
 }
 
 test "a line may have fewer ticks than pixels" {
@@ -20,8 +19,6 @@ test "a resonant mirror is slow at the edges and fast in the middle" {
   // middle, which is 34.34 of the line's 120.
   motion = Motion.sine(0.8660254037844386)
   expect first_ticks(4, motion, 12_000) == [0, 3434, 6000, 8566, 12_000]
-  expect Mirror.new(4, motion).dwell(0).to_fixed(3) == "1.145"
-  expect Mirror.new(4, motion).dwell(1).to_fixed(3) == "0.855"
 }
 
 test "each step begins where the sine wave crosses into its pixel" (width: Side, fill: Fill) {

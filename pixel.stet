@@ -1,7 +1,7 @@
 pub data Pixel {
   // The exact number of photons.
   count: Int,
-  // The count, scaled to what it would be if the mirror gave every pixel the same time.
+  // The count, scaled to what it would be if every pixel of its line got as many laser pulses.
   brightness: F64,
   // The sum of the photons' delays, in picoseconds.
   total_delay: Int,

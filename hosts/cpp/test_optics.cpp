@@ -47,8 +47,7 @@ static void an_even_sample_has_an_even_brightness_and_its_own_lifetime() {
   for (int y = 0; y < height; y++) {
     EXPECT(sum.row(y)[0].count > 2 * sum.row(y)[width / 2].count);
     for (const auto &pixel : sum.row(y)) {
-      // The fastest pixel has 92 ticks, so one tick more or less is 1.1%.
-      EXPECT(std::abs(pixel.brightness / average - 1) < 0.011);
+      EXPECT(pixel.brightness == average);
       // This is five standard errors.
       EXPECT(std::abs(pixel.mean_delay.value - 2500) < 5 * 2500 / std::sqrt(pixel.count));
     }
