@@ -16,3 +16,20 @@
 5. A photon lands in the pixel that the laser was on, whatever the mirror's speed and direction, and
    its delay goes into that pixel's average.
 6. The frames don't depend on how the stream was cut into buffers.
+
+## Other rules
+- A line includes its start marker's tick and not its end marker's, whichever record came first. A
+  tick belongs to the pixel that the laser is on halfway through it.
+- A line with fewer ticks than pixels leaves some pixels with no pulse, and they stay dark.
+- A tick that goes back means a lost overflow record. One overflow is added, `clock_slips` goes up,
+  and the line that it fell in is discarded. In a turnaround it costs no line. With few photons, a
+  loss may show only as a line that's 16,384 ticks too short, which `min_line_ticks` has to catch.
+- A frame is also flagged if a line had bad timing, or the stream began or ended partway through it.
+- A marker that repeats or goes back begins a new frame, as does a change of the frame counter.
+- A frame that lost all of its markers isn't returned. The next frame's counter shows the gap.
+- The frame counter wraps at 16. So a loss of exactly 16 frames' markers in a row, or a multiple,
+  can't be seen between lines. Inside a line, `max_line_ticks` catches it.
+- A row at or past `height` is outside the scan, and doesn't flag the frame.
+- Records may follow `finish`. The clock and the tally carry on, so a device whose clock restarts
+  needs a new Builder.
+- An accumulated pixel's count and brightness are sums, and its average is over all its photons.

@@ -1,3 +1,95 @@
 # photons
 
-Sorts a scanning microscope's photon arrivals into pixels and frames. It's a library for C++.
+A library for C++ that sorts a scanning microscope's photon arrivals into pixels and frames. Your
+program keeps the device and pushes its packed records. You get back frames with a count, a
+brightness and an average delay for each pixel, and a tally of where every photon went.
+
+## Build it and run the demo
+
+    stet release photons.stet --lib c -o out
+    cc -O2 -c out/photons_rt.c -o out/rt.o
+    cc -O2 -c out/photons_try.c -o out/try.o
+    c++ -std=c++20 -O2 -Iout hosts/cpp/acquire.cpp out/rt.o out/try.o out/libphotons.a -pthread -o out/acquire
+    out/acquire out/cells.ppm
+
+The demo scans simulated cells, loses one marker on the way, prints the tally and saves a picture.
+
+## Call it
+
+Include hosts/cpp/photons.hpp, which wraps the generated out/photons.h.
+
+```cpp
+photons::Builder builder({
+    .width = 512,                   // 1 to 4096, as is the height
+    .height = 512,
+    .motion = photons::sine(0.9),   // or photons::linear()
+    .is_bidirectional = true,       // odd rows run from right to left
+    .min_line_ticks = 3400,         // a line outside these times is discarded
+    .max_line_ticks = 3700,         // at most 2^32
+});
+photons::Accumulator sum(512, 512);
+
+auto use = [&](const photons::Frames &frames) {
+  for (const auto &frame : frames) {
+    for (const auto &line : photons::lines(frame)) show(line.row, photons::pixels(line));
+    if (!sum.add(frame)) puts("A flagged frame was kept out.");
+  }
+};
+
+for (std::vector<uint32_t> records; read_device(records);) use(builder.push(records));
+use(builder.finish());
+```
+
+- `sine(fill)` is a resonant mirror. `fill` is the part of its whole swing, by distance, that lies
+  between a line's markers: at least 0.01, and less than 1.
+- A pixel has `count`, `brightness`, `total_delay` and `mean_delay`, which is absent if the count is
+  0. Brightness is the count corrected for how many laser pulses the pixel got, so an even sample
+  looks even. `sum.row(y)` gives the accumulated pixels.
+- A frame is returned when its last line ends. If it lacks a row, `photons::is_flagged(frame)` is
+  true, and it has only the lines that arrived whole.
+- A bad setting throws `photons::Error`. Use each object from one thread at a time.
+
+`builder.tally()` counts each photon as `placed`, as `waiting` for the next marker, or as discarded:
+
+| Reason | The photon came |
+|-|-|
+| `turnaround` | between the end of one line and the start of the next |
+| `missing_marker` | beside a marker that never arrived |
+| `bad_timing` | in a line that was too short or too long, or that lost an overflow record |
+| `outside_scan` | before the first line, after the last, or in a row below the image |
+
+## The records
+
+Each is a `uint32_t`, and they come in time order. A tick is one laser pulse.
+
+| Bits 31–30 | Bits 29–14 | Bits 13–0 |
+|-|-|-|
+| 0, a photon | its delay after the pulse, in picoseconds | tick |
+| 1, a line's start | a frame counter (4 bits), then the row (12 bits) | tick |
+| 2, a line's end | the same | tick |
+| 3, an overflow, sent every 16,384 ticks | ignored | ignored |
+
+## How far to trust it
+
+**Proved,** for any records:
+- Every photon that's pushed is in one pixel, under one discard reason, or still waiting. After
+  `finish`, none is waiting, and the pixels of the returned frames hold all that were placed.
+- A line holds only photons timed from its start up to its end, and is drawn only between a start
+  and an end marker of the same row and frame counter, with a time inside your limits.
+- Each pixel's count and total delay are those of the photons in its share of the line's time, from
+  the right on a backward line.
+- A frame is flagged exactly when it lacks a row.
+- An accumulator refuses a flagged frame and stays unchanged. It adds all the counts and delays of
+  any other frame of its size.
+
+**Only tested,** against a plain model and a simulated mirror: unpacking the fields and rebuilding
+times, each pixel's share of the time, brightness and averages, which discard reason applies, which
+frame a line goes to, that any lost marker flags its frame, that buffer boundaries change nothing,
+and the C++ code.
+
+**Checked at run time:** the settings, and that no count or time outgrows 64 bits, which takes more
+than 10^14 records.
+
+On one core of a test machine, 10 s of 512 × 512 video with 205 million photons took 4 s to build and
+accumulate. A frame or an accumulator takes 40 bytes a pixel, and a line that's still being scanned
+takes 24 for each pulse that had photons.
