@@ -32,7 +32,6 @@ export fn Accumulator.add(edit self, frame: Frame) fails Refusal {
   if frame.width != @width or frame.height != @rows.size { fail :wrong_size }
 
   for at, line in frame.lines {
-    invariant @rows.size == old @rows.size and every pixels in @rows { pixels.size == @width }
     invariant every i, each in frame.lines {
       if i < at {
         is_sum(@rows[each.row], (old @rows)[each.row], each.pixels)

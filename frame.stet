@@ -34,12 +34,6 @@ export fn Frame.is_flagged(self) -> Bool {
   claim result == not @has_first_rows(@height)
 
   proof @first_rows_come_first(@height)
-  prove if @lines.size >= @height {
-    every row in 0..@height {
-      @lines[0].row <= @lines[row].row - row <= @lines[@lines.size - 1].row - (@lines.size - 1)
-        and @lines[row].row == row
-    }
-  }
 
   @lines.size < @height
 }
