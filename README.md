@@ -74,21 +74,24 @@ Each is a `uint32_t`, and they come in time order. A tick is one laser pulse.
 **Proved,** for any records:
 - Every photon that's pushed is in one pixel, under one discard reason, or still waiting. After
   `finish`, none is waiting, and the pixels of the returned frames hold all that were placed.
-- A line holds only photons timed from its start up to its end, and is drawn only between a start
-  and an end marker of the same row and frame counter, with a time inside your limits.
-- Each pixel's count and total delay are those of the photons in its share of the line's time, from
-  the right on a backward line.
+- A line is drawn exactly when a start marker is followed by the end marker of the same row and frame
+  counter, in a row of the image, with a time inside your limits and no slip of the clock. It holds
+  only photons timed from the first of those up to the second, so none from a turnaround.
+- Drawing a line gives each pixel the count and total delay of the photons in its share of the line's
+  time, from the right on a backward line.
 - A frame is flagged exactly when it lacks a row.
 - An accumulator refuses a flagged frame and stays unchanged. It adds all the counts and delays of
   any other frame of its size.
 
-**Only tested,** against a plain model and a simulated mirror: unpacking the fields and rebuilding
-times, each pixel's share of the time, brightness and averages, which discard reason applies, which
-frame a line goes to, that any lost marker flags its frame, that buffer boundaries change nothing,
-and the C++ code.
+**Only tested,** against a plain model and a simulated mirror: getting each marker, time, delay and
+clock slip from the records to those rules, each pixel's share of the time, brightness and averages,
+which discard reason applies, which frame a line goes to, that any lost marker flags its frame, that
+buffer boundaries change nothing, and the C++ code.
 
-**Checked at run time:** the settings, and that no count or time outgrows 64 bits, which takes more
-than 10^14 records.
+**Checked at run time:** the settings, that the mirror's pixel boundaries and the rebuilt times are
+in order, a few indexes, and that no count or time outgrows 64 bits, which takes more than 10^14
+records. If such a check fails in `push` or `add`, or memory runs out there, the call throws and that
+object is lost.
 
 On one core of a test machine, 10 s of 512 × 512 video with 205 million photons took 4 s to build and
 accumulate. A frame or an accumulator takes 40 bytes a pixel, and a line that's still being scanned

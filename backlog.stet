@@ -22,6 +22,9 @@ pub type Backlog {
   latest: Pulse = Pulse { time: 0, count: 0, total_delay: 0 },
 }
   claim @mirror.width == @scan.width
+  claim every method except [end_stretch, end_stream, begin_stretch] {
+    @last_marker == old @last_marker
+  }
   claim in_time_order(@pulses) and every pulse in @pulses { pulse.time < @latest.time }
   claim if @last_marker is some(last) {
     last.time <= @latest.time and every pulse in @pulses { last.time <= pulse.time }
@@ -55,6 +58,15 @@ pub fn Backlog.end_stretch(edit self, marker: Marker, time: Time) -> Outcome {
     :drawn(line, count) => line.photon_count() == count == old @photon_count - @photon_count
     :discarded(_, count) => count == old @photon_count - @photon_count
   }
+
+  // **No turnaround.** Every good line is drawn, and reaches back no further than the last marker.
+  claim (result is :drawn(_, _))
+    == (old judge(@scan, @last_marker, TimedMarker { marker, time }, @has_slipped) is :draw(_))
+  claim if result is :drawn(line, _) {
+    (old @last_marker) is some(first) and line.start_time == first.time and line.end_time == time
+  }
+
+  claim @last_marker == TimedMarker { marker, time }
 
   @move_to(time)
   count = @photon_count - @latest.count

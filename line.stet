@@ -52,6 +52,7 @@ pub fn draw(mirror: Mirror, sweep: Sweep, pulses: [Pulse]) -> Line {
   proved require every pulse in pulses { 0 <= pulse.time - sweep.start < sweep.duration }
 
   claim result.row == sweep.row and result.pixels.size == mirror.width
+  claim result.start_time == sweep.start and result.end_time == sweep.start + sweep.duration
 
   // **Counted once.**
   claim result.photon_count() == pulses.sum(pulse => pulse.count)
