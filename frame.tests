@@ -33,7 +33,10 @@ test "a frame that lacks a row is flagged, and the next one isn't" {
   expect flags([(0, 1), (1, 0), (1, 1)]) == [true, false]
 }
 
-test "the halves of two frames aren't joined" { expect flags([(0, 0), (1, 1)]) == [true, true] }
+test "the halves of two frames aren't joined, whatever their counters" {
+  (top, gap) = (each(0..16), each(1..16))
+  expect flags([(top, 0), ((top + gap) % 16, 1)]) == [true, true]
+}
 
 test "a scan that's restarted begins a new frame" {
   expect flags([(0, 0), (0, 0), (0, 1)]) == [true, false]

@@ -61,6 +61,52 @@ test "a lost overflow record spoils its line and flags the frame" {
   expect builder.tally().discarded.bad_timing == 2 and builder.tally().clock_slips == 1
 }
 
+test "a lost overflow record that first shows on the end marker spoils its line too" {
+  var builder = Builder(two_by_two)
+  frames = builder.push([
+    line_start(16_000, 0, 0),
+    photon(16_001),
+    line_end(10, 0, 0),
+    line_start(20, 0, 1),
+    line_end(40, 0, 1),
+  ])
+
+  expect frames[0].is_flagged() and counts(frames[0]) == [[0, 0]]
+  expect builder.tally()
+    == Tally { received: 1, discarded: Discards { bad_timing: 1 }, clock_slips: 1 }
+}
+
+test "one that first shows on a start marker costs no line" {
+  var builder = Builder(two_by_two)
+  frames = builder.push([
+    line_start(16_000, 0, 0),
+    line_end(16_020, 0, 0),
+    line_start(20, 0, 1),
+    line_end(40, 0, 1),
+  ])
+
+  expect not frames[0].is_flagged() and frames[0].whole_lines()[1].start_time == 16_404
+  expect builder.tally().clock_slips == 1
+}
+
+test "every slip of the clock is counted, before and after a finish" {
+  var builder = Builder(two_by_two)
+  _ = builder.push([photon(9), photon(8), line_start(7, 0, 0)])
+  _ = builder.finish()
+  expect builder.tally().clock_slips == 2
+  _ = builder.push([photon(6)])
+  expect builder.tally().clock_slips == 3
+}
+
+test "a start from before a finish doesn't pair with an end from after it" {
+  var builder = Builder(two_by_two)
+  _ = builder.push([line_start(0, 0, 0), photon(1)])
+  _ = builder.finish()
+  frames = builder.push([photon(9), line_end(10, 0, 0), line_start(20, 0, 1), line_end(30, 0, 1)])
+  expect frames[0].is_flagged() and counts(frames[0]) == [[0, 0]]
+  expect builder.tally() == Tally { received: 2, discarded: Discards { missing_marker: 2 } }
+}
+
 test "finishing in the middle of a line flags the frame, and a new scan can follow" {
   var builder = Builder(two_by_two)
   _ = builder.push([line_start(0, 0, 0), line_end(10, 0, 0), line_start(20, 0, 1), photon(21)])

@@ -29,6 +29,12 @@ test "the mirror turns around between rows and between frames" {
   expect between(end(15, 2), start(0, 0)) == :discard(:turnaround)
 }
 
+test "it turns around after a row below the image too" {
+  expect between(end(0, 2), start(0, 3)) == :discard(:turnaround)
+  expect between(end(0, 3), start(0, 4)) == :discard(:turnaround)
+  expect between(end(0, each(3, 4095)), start(1, 0)) == :discard(:turnaround)
+}
+
 test "any other pair of markers has lost one in between" {
   (from, to) = each(
     (start(0, 0), start(0, 1)),
