@@ -29,7 +29,8 @@
 - A frame that lost all of its markers isn't returned. The next frame's counter shows the gap.
 - The frame counter wraps at 16. So a loss of exactly 16 frames' markers in a row, or a multiple,
   can't be seen between lines. Inside a line, `max_line_ticks` catches it.
-- A row at or past `height` is outside the scan, and doesn't flag the frame.
+- A row at or past `height` is outside the scan, and doesn't flag a frame that's already whole. Its
+  marker ends a frame that isn't, which is then flagged.
 - Records may follow `finish`. The clock and the tally carry on, so a device whose clock restarts
   needs a new Builder.
 - An accumulated pixel's count and brightness are sums, and its average is over all its photons.

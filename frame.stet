@@ -91,7 +91,8 @@ pub fn Framer.mark(
     == old (photons_in(finished) + @photon_count())
       + if (old whole) is some(line) { line.photon_count() } else { 0 }
 
-  if marker.row >= @height { return }
+  // The scanner has left the image, so any later row belongs to another pass.
+  if marker.row >= @height { return @close(edit finished) }
   if @open is some(frame) and not frame.continues_with(marker) { @close(edit finished) }
 
   var frame = @open.take() else Frame {

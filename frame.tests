@@ -45,3 +45,8 @@ test "a scan that's restarted begins a new frame" {
 test "a row below the image belongs to no frame" {
   expect flags([(0, 0), (0, 1), (0, 2), (1, 0), (1, 1)]) == [false, false]
 }
+
+test "the halves of two frames aren't joined across a row below the image" {
+  // The marker after it goes back, as when a scan is restarted, or its counter shows another frame.
+  expect flags([(0, 0), (each(0, 1), 2), (0, 1)]) == [true, true]
+}
