@@ -2,9 +2,13 @@
 // looks at one photon at a time, and calls none of the library's code.
 import ./device { line_end, line_start, overflow, photon, two_by_two }
 import ./frame { Frame }
+import ./line { Line }
 import ./photons { Builder }
-import ./scan { Scan }
+import ./pixel { Pixel }
+import ./record { Row }
+import ./scan { Motion, Scan }
 import ./tally { Discards, Tally }
+import ./timebase { Time }
 
 type Few = Int where 1 <= it <= 5
 type Ticks = Int where 0 <= it <= 40_000
@@ -47,15 +51,65 @@ fn send(edit records: List<u32>, edit overflows: Int, time: Int, word: u32) {
   records.push(word)
 }
 
-// A frame's flag, and its rows, each with its number and its pixels' counts and total delays.
-type Picture = (Bool, List<(Int, List<(Int, Int)>)>)
+// All that a caller can read of a frame.
+data Picture { is_flagged: Bool, counter: Int, start_time: Int, lines: List<Line> }
 
 fn picture(frame: Frame) -> Picture {
-  rows = frame.whole_lines().map(line => {
-    (Int(line.row), line.pixels.map(pixel => (pixel.count, pixel.total_delay)))
+  Picture {
+    is_flagged: frame.is_flagged(),
+    counter: frame.scanner_counter(),
+    start_time: frame.first_marker_time(),
+    lines: copy frame.whole_lines(),
+  }
+}
+
+// Returns the column that the laser is on, halfway through a tick of a line. As in the library, a
+// line's time has 65,536 parts for each pixel, and the laser stays on one pixel for a whole part.
+fn column_at(scan: Scan, row: Int, tick: Int, duration: Int) -> Int {
+  parts = 65_536 * scan.width
+  part = (2 * tick + 1) * parts / (2 * duration)
+
+  // Both run from -1 to 1 along the line.
+  time = F64(2 * part + 1) / F64(parts) - 1.0
+  position = if scan.motion is :sine(fill) { (time * fill.asin()).sin() / fill } else { time }
+
+  is_backward = scan.is_bidirectional and row % 2 == 1
+  from_left = if is_backward { 1.0 - position } else { 1.0 + position }
+  (from_left / 2.0 * F64(scan.width)).floor().to_int() else panic("a position is finite")
+}
+
+// Returns how many ticks in a row the laser spends on the column that it's on at one of them.
+fn dwell_around(scan: Scan, row: Int, tick: Int, duration: Int) -> Int {
+  column = column_at(scan, row, tick, duration)
+  var first = tick, last = tick
+  for stride in [4096, 256, 16, 1] {
+    while first >= stride and column_at(scan, row, first - stride, duration) == column {
+      first -= stride
+    }
+
+    while last + stride < duration and column_at(scan, row, last + stride, duration) == column {
+      last += stride
+    }
+  }
+
+  last - first + 1
+}
+
+fn expected_line(scan: Scan, row: Row, start: Time, end: Time, photons: [(Int, Int)]) -> Line {
+  duration = end - start
+  inside = photons.filter(each => start <= each.0 < end)
+  pixels = List.filled_by(scan.width, x => {
+    here = inside.filter(each => column_at(scan, row, each.0 - start, duration) == x)
+    (time, _) = here.first()
+      else return Pixel { count: 0, brightness: 0.0, total_delay: 0, mean_delay: none }
+
+    (count, total_delay) = (here.size, here.sum(each => each.1))
+    dwell = dwell_around(scan, row, time - start, duration)
+    brightness = F64(count) * (F64(duration) / F64(scan.width)) / F64(dwell)
+    Pixel { count, brightness, total_delay, mean_delay: F64(total_delay) / F64(count) }
   })
 
-  (frame.is_flagged(), rows)
+  Line { row, start_time: start, end_time: end, pixels }
 }
 
 fn good_span(scan: Scan, truth: Truth, line: Int) -> (Int, Int)? {
@@ -67,22 +121,15 @@ fn good_span(scan: Scan, truth: Truth, line: Int) -> (Int, Int)? {
 fn expected_pictures(scan: Scan, truth: Truth) -> List<Picture> {
   var pictures = List<Picture>()
   for frame, markers in truth.markers.chunks(2 * scan.height).list() {
-    if markers.all(marker => marker is none) { continue }
-
-    var rows = List<(Int, List<(Int, Int)>)>()
+    start_time = markers.filter_map(marker => marker).first() else continue
+    var lines = List<Line>()
     for row in 0..scan.height {
       (start, end) = good_span(scan, truth, frame * scan.height + row) else continue
-      var pixels = List.filled(scan.width, (0, 0))
-      for (time, delay) in truth.photons.filter(each => start <= each.0 < end) {
-        step = (2 * (time - start) + 1) * scan.width / (2 * (end - start))
-        x = if scan.is_bidirectional and row % 2 == 1 { scan.width - 1 - step } else { step }
-        pixels[x] = (pixels[x].0 + 1, pixels[x].1 + delay)
-      }
-
-      rows.push((row, pixels))
+      lines.push(expected_line(scan, row, start, end, truth.photons))
     }
 
-    pictures.push((rows.size != scan.height, rows))
+    is_flagged = lines.size != scan.height
+    pictures.push(Picture { is_flagged, counter: frame, start_time, lines })
   }
 
   pictures
@@ -128,7 +175,8 @@ fn check(scan: Scan, legs: Legs, buffer_size: Int) {
 }
 
 test "any scan matches the model" (width: Few, height: Few, legs: Legs, buffer_size: Few) {
-  scan = Scan { ..two_by_two, width, height, min_line_ticks: 2, max_line_ticks: 30_000 }
+  motion = each(Motion.linear, Motion.sine(0.5), Motion.sine(0.999))
+  scan = Scan { ..two_by_two, width, height, motion, min_line_ticks: 2, max_line_ticks: 30_000 }
   check(scan, legs, buffer_size)
 
   // Most generated scans lose so many markers that they have few lines.
@@ -150,7 +198,7 @@ test "every way to lose markers from three frames flags just the frames that los
 
     losses = [lost % 16, lost / 16 % 16, lost / 256].filter(bits => bits != 15)
     (pictures, _) = build(two_by_two, play(2, legs).records, 7)
-    expect pictures.map(each => each.0) == losses.map(bits => bits != 0)
+    expect pictures.map(each => each.is_flagged) == losses.map(bits => bits != 0)
   }
 }
 
