@@ -1,55 +1,17 @@
 // Makes up scans, and compares the library's frames with what really happened in them. The model
 // looks at one photon at a time, and calls none of the library's code.
-import ./device { line_end, line_start, overflow, photon, two_by_two }
+import ./device { line_end, line_start, photon, two_by_two }
 import ./frame { Frame }
 import ./line { Line }
 import ./photons { Builder }
 import ./pixel { Pixel }
-import ./record { Row }
+import ./record { FrameCounter, Row }
 import ./scan { Motion, Scan }
-import ./tally { Discards, Tally }
+import ./scanner { Arrival, Fault, Leg, Session, Truth, play }
+import ./tally { Tally }
 import ./timebase { Time }
 
 type Few = Int where 1 <= it <= 5
-type Ticks = Int where 0 <= it <= 40_000
-type Fate = arrives | is_lost
-
-// A marker, and the photons between it and the one before. Their offsets wrap around within that
-// time, both ends included, so they can share a tick with either marker.
-data Leg { ticks: Ticks, photons: List<(Ticks, u16)>, marker: Fate }
-
-// Markers can't tell frames apart that are 16 apart, so a scan has no more than that.
-type Legs = List<Leg> where it.size <= 32
-
-data Truth { records: List<u32>, photons: List<(Int, Int)>, markers: List<Int?> }
-
-// Marker number n is the start or the end of line n / 2.
-fn play(height: Int, legs: Legs) -> Truth {
-  var truth = Truth { records: [], photons: [], markers: [] }, now = 0, overflows = 0
-  for number, leg in legs {
-    for (offset, delay) in leg.photons.sorted_by(each => each.0 % (leg.ticks + 1)) {
-      time = now + offset % (leg.ticks + 1)
-      send(edit truth.records, edit overflows, time, photon(time % 16_384, delay))
-      truth.photons.push((time, Int(delay)))
-    }
-
-    now += leg.ticks
-    truth.markers.push(if leg.marker == :arrives { some(now) } else { none })
-    if leg.marker == :is_lost { continue }
-
-    (tick, frame, row) = (now % 16_384, number / 2 / height, number / 2 % height)
-    word = if number % 2 == 0 { line_start(tick, frame, row) } else { line_end(tick, frame, row) }
-    send(edit truth.records, edit overflows, now, word)
-  }
-
-  truth
-}
-
-fn send(edit records: List<u32>, edit overflows: Int, time: Int, word: u32) {
-  records.grow_by(time / 16_384 - overflows, overflow)
-  overflows = time / 16_384
-  records.push(word)
-}
 
 // All that a caller can read of a frame.
 data Picture { is_flagged: Bool, counter: Int, start_time: Int, lines: List<Line> }
@@ -112,93 +74,178 @@ fn expected_line(scan: Scan, row: Row, start: Time, end: Time, photons: [(Int, I
   Line { row, start_time: start, end_time: end, pixels }
 }
 
-fn good_span(scan: Scan, truth: Truth, line: Int) -> (Int, Int)? {
-  start = try try truth.markers.get(2 * line)
-  end = try try truth.markers.get(2 * line + 1)
-  if scan.min_line_ticks <= end - start <= scan.max_line_ticks { (start, end) } else { none }
+// Whether no marker is missing between two. Nobody knows how many rows lie below the image, so the
+// next frame may begin after any of them.
+fn is_next(scan: Scan, before: Arrival, after: Arrival) -> Bool {
+  if after.counter == before.counter { return after.place == before.place + 1 }
+
+  may_end_frame = before.place % 2 == 1 and before.place / 2 + 1 >= scan.height
+  may_end_frame and after.place == 0 and after.counter == (before.counter + 1) % 16
 }
 
-fn expected_pictures(scan: Scan, truth: Truth) -> List<Picture> {
-  var pictures = List<Picture>()
-  for frame, markers in truth.markers.chunks(2 * scan.height).list() {
-    start_time = markers.filter_map(marker => marker).first() else continue
+fn is_good_line(scan: Scan, start: Arrival, end: Arrival) -> Bool {
+  start.place % 2 == 0
+    and is_next(scan, start, end)
+    and start.slips == end.slips
+    and scan.min_line_ticks <= end.time - start.time <= scan.max_line_ticks
+}
+
+// Cuts the markers wherever the counter changes or the scanner doesn't move on.
+fn passes(markers: [Arrival]) -> List<List<Arrival>> {
+  var passes = List<List<Arrival>>()
+  for at, marker in markers {
+    if at == 0
+        or marker.counter != markers[at - 1].counter
+        or marker.place <= markers[at - 1].place {
+      passes.push([])
+    }
+
+    passes[passes.size - 1].push(marker)
+  }
+
+  passes
+}
+
+fn expected_pictures(scan: Scan, session: Session) -> List<Picture> {
+  passes(session.markers).filter_map(pass => {
+    markers = pass.filter(marker => marker.place / 2 < scan.height)
+    first = try markers.first()
     var lines = List<Line>()
-    for row in 0..scan.height {
-      (start, end) = good_span(scan, truth, frame * scan.height + row) else continue
-      lines.push(expected_line(scan, row, start, end, truth.photons))
+    for at in 1..markers.size {
+      (start, end) = (markers[at - 1], markers[at])
+      if not is_good_line(scan, start, end) { continue }
+      lines.push(expected_line(scan, start.place / 2, start.time, end.time, session.photons))
     }
 
     is_flagged = lines.size != scan.height
-    pictures.push(Picture { is_flagged, counter: frame, start_time, lines })
-  }
-
-  pictures
+    some(Picture { is_flagged, counter: first.counter, start_time: first.time, lines })
+  })
 }
 
 fn expected_tally(scan: Scan, truth: Truth) -> Tally {
-  var placed = 0, discarded = Discards {}
-  for (time, _) in truth.photons {
-    before = truth.markers.find_last_where(marker => marker is some(at) and at <= time)
-    after = truth.markers.find_where(marker => marker is some(at) and at > time)
-    match (before, after) {
-      (none, none) => discarded.outside_scan += 1
-      (none, some(next)) if next % 2 == 0 => discarded.outside_scan += 1
-      (some(last), none) if last % 2 == 1 => discarded.outside_scan += 1
-      (some(last), some(next)) if next == last + 1 => {
-        if last % 2 == 1 {
-          discarded.turnaround += 1
-        } else if good_span(scan, truth, last / 2) is none {
-          discarded.bad_timing += 1
-        } else {
-          placed += 1
+  var tally = Tally { clock_slips: truth.slips }
+  for session in truth.sessions {
+    for (time, _) in session.photons {
+      tally.received += 1
+      before = session.markers.last_where(marker => marker.time <= time)
+      after = session.markers.first_where(marker => marker.time > time)
+      match (before, after) {
+        (none, none) => tally.discarded.outside_scan += 1
+        (none, some(next)) if next.place % 2 == 0 => tally.discarded.outside_scan += 1
+        (some(last), none) if last.place % 2 == 1 => tally.discarded.outside_scan += 1
+        (some(last), some(next)) if is_next(scan, last, next) => {
+          if last.place % 2 == 1 {
+            tally.discarded.turnaround += 1
+          } else if last.place / 2 >= scan.height {
+            tally.discarded.outside_scan += 1
+          } else if is_good_line(scan, last, next) {
+            tally.placed += 1
+          } else {
+            tally.discarded.bad_timing += 1
+          }
         }
+        else => tally.discarded.missing_marker += 1
       }
-      else => discarded.missing_marker += 1
     }
   }
 
-  Tally { received: truth.photons.size, placed, discarded }
+  tally
 }
 
-fn build(scan: Scan, records: [u32], buffer_size: Int) -> (List<Picture>, Tally) {
+fn build(scan: Scan, sessions: [Session], buffer_size: Int) -> (List<Picture>, Tally) {
   var builder = Builder(scan), frames = List<Frame>()
-  for buffer in records.chunks(buffer_size) { frames.append(builder.push(buffer)) }
-  frames.append(builder.finish())
+  for session in sessions {
+    for buffer in session.records.chunks(buffer_size) { frames.append(builder.push(buffer)) }
+    frames.append(builder.finish())
+  }
+
   (frames.map(picture), builder.tally())
 }
 
-fn check(scan: Scan, legs: Legs, buffer_size: Int) {
-  truth = play(scan.height, legs)
-  (pictures, tally) = build(scan, truth.records, buffer_size)
-  expect pictures == expected_pictures(scan, truth)
+// Returns the library's frames, having compared them and its tally with the model's.
+fn check(scan: Scan, truth: Truth, buffer_size: Int) -> List<Picture> {
+  (pictures, tally) = build(scan, truth.sessions, buffer_size)
+  expect pictures == truth.sessions.flat_map(session => expected_pictures(scan, session))
   expect tally == expected_tally(scan, truth)
+  pictures
 }
 
-test "any scan matches the model" (width: Few, height: Few, legs: Legs, buffer_size: Few) {
+type Legs = List<Leg> where it.size <= 40
+type RowsBelow = Int where 0 <= it <= 2
+data Setup { width: Few, height: Few, rows_below: RowsBelow, first_counter: FrameCounter }
+
+test "any scan matches the model" (setup: Setup, legs: Legs, buffer_size: Few) {
+  Setup { width, height, rows_below, first_counter } = setup
   motion = each(Motion.linear, Motion.sine(0.5), Motion.sine(0.999))
   scan = Scan { ..two_by_two, width, height, motion, min_line_ticks: 2, max_line_ticks: 30_000 }
-  check(scan, legs, buffer_size)
 
-  // Most generated scans lose so many markers that they have few lines.
-  intact = legs.map(leg => Leg { ..leg, marker: :arrives })
-  check(scan, intact, buffer_size)
-  check(Scan { ..scan, is_bidirectional: false }, intact, buffer_size)
+  // Most generated scans have so many faults that they have few lines.
+  intact = legs.map(leg => Leg { ..leg, fault: none })
+  sparse = List.filled_by(legs.size, at => if at % 5 == 3 { legs[at] } else { intact[at] })
+  lossy = legs.map(leg => Leg { ..leg, fault: leg.fault.map(_ => Fault.loses_marker) })
+  for version in [legs[..], intact[..], sparse[..], lossy[..]] {
+    truth = play(height + rows_below, first_counter, version)
+    _ = check(scan, truth, buffer_size)
+    _ = check(Scan { ..scan, is_bidirectional: false }, truth, buffer_size)
+  }
+}
+
+// Returns a leg with a photon on the tick of the marker before it, and two more.
+fn short_leg(is_lost: Bool) -> Leg {
+  fault = if is_lost { some(Fault.loses_marker) } else { none }
+  Leg { ticks: 20, photons: [(0, 100), (3, 200), (19, 400)], fault }
 }
 
 test "every way to lose markers from three frames flags just the frames that lost one" {
   set_time_limit(120s)
   for lost in 0..1 << 12 {
-    legs = List.filled_by(12, number => Leg {
-      ticks: 20,
-      photons: [(0, 100), (3, 200), (19, 400)],
-      marker: if (lost >> number) % 2 == 1 { :is_lost } else { :arrives },
-    })
-
-    check(two_by_two, legs, 7)
-
+    legs = List.filled_by(12, number => short_leg(is_lost: (lost >> number) % 2 == 1))
+    pictures = check(two_by_two, play(2, 0, legs), 7)
     losses = [lost % 16, lost / 16 % 16, lost / 256].filter(bits => bits != 15)
-    (pictures, _) = build(two_by_two, play(2, legs).records, 7)
     expect pictures.map(each => each.is_flagged) == losses.map(bits => bits != 0)
+  }
+}
+
+test "a run of lost markers leaves just the untouched frames unflagged, unless it's 16 frames" {
+  (first, count) = (each(4..8), each(1..=80))
+  legs = List.filled_by(96, number => short_leg(is_lost: first <= number < first + count))
+  pictures = check(Scan { ..two_by_two, max_line_ticks: 30 }, play(2, 0, legs), 7)
+  unflagged = pictures.filter(each => not each.is_flagged).map(each => each.start_time / 80)
+
+  // This is the one loss that markers can't show: frame 1's top row, then frame 17's bottom row.
+  is_unseen = first == 6 and count == 64
+  expect unflagged == List.filled_by(24, frame => frame).filter(frame => {
+    4 * frame + 4 <= first or first + count <= 4 * frame or (is_unseen and frame == 1)
+  })
+}
+
+const faults: List<Fault> = [
+  :loses_marker,
+  :repeats_marker,
+  :sends_stray(2),
+  :loses_frames(1),
+  :loses_frames(8),
+  :loses_frames(16),
+  :restarts_frame,
+  :loses_overflow,
+  :is_finished,
+]
+
+test "every pair of faults matches the model, as the counter wraps" {
+  set_time_limit(120s)
+
+  // Most legs pass an overflow, so a lost one shows on a photon in some and on a marker in others.
+  leg = Leg { ticks: 12_000, photons: [(0, 100), (4000, 200), (7000, 400)] }
+  rows = each(2, 3)
+  for second in 1..12 {
+    for first in 0..second {
+      for pair in 0..faults.size * faults.size {
+        var legs = List.filled(14, leg)
+        legs[first].fault = faults[pair / faults.size]
+        legs[second].fault = faults[pair % faults.size]
+        _ = check(two_by_two, play(rows, 15, legs), 7)
+      }
+    }
   }
 }
 
@@ -213,5 +260,6 @@ test "nonsense gives the same frames however it's cut" (strays: List<Stray>, buf
     :other(word) => word
   })
 
-  expect build(two_by_two, records, buffer_size) == build(two_by_two, records, records.size + 1)
+  uncut = build(two_by_two, [Session { records }], records.size + 1)
+  expect build(two_by_two, [Session { records }], buffer_size) == uncut
 }
