@@ -13,8 +13,8 @@ pub type Backlog {
   pub readonly scan: Scan,
   pub readonly photon_count: Int = 0,
   mirror: Mirror,
-  last_marker: TimedMarker? = none,
-  has_slipped: Bool = false,
+  pub readonly last_marker: TimedMarker? = none,
+  pub readonly has_slipped: Bool = false,
   // The earlier pulses of this stretch, for as long as it could still be a line.
   pulses: List<Pulse> = [],
   // This is kept apart, since a marker may yet come on the same tick and claim it for the next
@@ -34,8 +34,8 @@ pub type Backlog {
   }
 
 pub fn Backlog.new(scan: Scan) -> Backlog {
-  claim result.scan.width == scan.width and result.scan.height == scan.height
-  claim result.photon_count == 0
+  claim identical(result.scan, scan) and result.photon_count == 0
+  claim result.last_marker is none and not result.has_slipped
 
   Backlog { scan, mirror: Mirror(scan.width, scan.motion) }
 }
@@ -66,7 +66,7 @@ pub fn Backlog.end_stretch(edit self, marker: Marker, time: Time) -> Outcome {
     (old @last_marker) is some(first) and line.start_time == first.time and line.end_time == time
   }
 
-  claim @last_marker == TimedMarker { marker, time }
+  claim @last_marker == TimedMarker { marker, time } and not @has_slipped
 
   @move_to(time)
   count = @photon_count - @latest.count
@@ -83,6 +83,7 @@ pub fn Backlog.end_stretch(edit self, marker: Marker, time: Time) -> Outcome {
 // Discards all that's held, as no marker will follow, and returns why and how many.
 pub fn Backlog.end_stream(edit self) -> (DiscardReason, Int) {
   claim result.1 == old @photon_count and @photon_count == 0
+  claim @last_marker is none and not @has_slipped
 
   discarded = (judge_last(@last_marker), @photon_count)
   @photon_count -= @latest.count

@@ -2,6 +2,7 @@
 import ./accumulator
 import ./backlog { Backlog }
 import ./frame { Frame, Framer, photons_in }
+import ./history { History }
 import ./record { Marker, Tick, decode, is_photon }
 import ./scan { Scan }
 import ./tally { Tally }
@@ -11,42 +12,62 @@ import ./timebase { Timebase }
 pub type Accumulator = accumulator.Accumulator
 
 // Turns one device's stream of records into frames.
-pub type Builder { timebase: Timebase, backlog: Backlog, framer: Framer, counts: Tally }
+pub type Builder {
+  timebase: Timebase,
+  backlog: Backlog,
+  framer: Framer,
+  counts: Tally,
+  pub readonly history: ProofOnly<History>,
+}
   claim @framer.width == @backlog.scan.width and @framer.height == @backlog.scan.height
   // **Counted once.**
   claim @counts.received == @counts.placed + @counts.waiting + @counts.discarded.total()
   claim @counts.waiting == @backlog.photon_count
+  // **True to the records.** Each part agrees with what they've said.
+  claim identical(@backlog.scan, @history.scan)
+  claim @timebase.last_overflow == 16_384 * @history.overflows and @timebase.tick == @history.tick
+  claim @counts.clock_slips == @history.slips and @backlog.has_slipped == @history.has_slipped
+  claim match (@backlog.last_marker, @history.markers.last()) {
+    (some(held), some(seen)) => held.marker == seen.marker and held.time == seen.time
+    (none, none) => true
+    else => false
+  }
 
 // The placed photons that have left in finished frames.
 pub spec fn Builder.photons_returned(self) -> Int { @counts.placed - @framer.photon_count() }
 
 export fn Builder.new(settings: Scan) -> Builder {
   claim result.tally() == Tally {} and result.photons_returned() == 0
+  claim identical(result.history, History { scan: settings })
 
   Builder {
     timebase: Timebase(),
     backlog: Backlog(settings),
     framer: Framer(settings.width, settings.height),
     counts: Tally {},
+    history: proof_only(History { scan: settings }),
   }
 }
 
 // Takes the next records, in the order that the device sent them, and returns the frames that they
 // finish. A buffer may end anywhere.
 export fn Builder.push(edit self, records: [u32]) -> List<Frame> {
+  claim identical(@history, (old @history).after_all(records))
+
   // **Counted once.**
   claim @tally().received == old @tally().received + records.count(is_photon)
   claim @photons_returned() == old @photons_returned() + photons_in(result)
 
   var finished = List<Frame>()
   for at, word in records {
+    invariant identical(@history, (old @history).after_all(records[..at]))
     invariant @counts.received == old @counts.received + records[..at].count(is_photon)
     invariant @photons_returned() == old @photons_returned() + photons_in(finished)
 
     match decode(word) {
       :photon(tick, delay) => @add_photon(tick, delay)
       :marker(tick, marker) => @add_marker(tick, marker, edit finished)
-      :overflow => @timebase.overflow()
+      :overflow => @add_overflow()
     }
   }
 
@@ -56,6 +77,8 @@ export fn Builder.push(edit self, records: [u32]) -> List<Frame> {
 // Ends the scan. It discards the photons that are still waiting, and returns the frame that was
 // being scanned, if there was one. The clock and the tally carry on if more records are pushed.
 export fn Builder.finish(edit self) -> List<Frame> {
+  claim identical(@history, (old @history).after_finish())
+
   // **Counted once.** Nothing stays behind.
   claim @tally().received == old @tally().received and @tally().waiting == 0
   claim @photons_returned() == old @photons_returned() + photons_in(result) == @tally().placed
@@ -66,6 +89,7 @@ export fn Builder.finish(edit self) -> List<Frame> {
 
   var finished = List<Frame>()
   @framer.close(edit finished)
+  @history = proof_only(@history.after_finish())
   finished
 }
 
@@ -73,6 +97,8 @@ export fn Builder.finish(edit self) -> List<Frame> {
 export fn Builder.tally(self) -> Tally { @counts }
 
 fn Builder.add_photon(edit self, tick: Tick, delay: u16) {
+  claim identical(@history, (old @history).at_tick(tick))
+
   @advance_clock(tick)
   @backlog.add_photon(@timebase.now(), delay)
   @counts.received += 1
@@ -80,6 +106,7 @@ fn Builder.add_photon(edit self, tick: Tick, delay: u16) {
 }
 
 fn Builder.add_marker(edit self, tick: Tick, marker: Marker, edit finished: List<Frame>) {
+  claim identical(@history, (old @history).at_tick(tick).with_marker(marker))
   claim @counts.received == old @counts.received
   claim @photons_returned() - photons_in(finished)
     == old (@photons_returned() - photons_in(finished))
@@ -98,9 +125,16 @@ fn Builder.add_marker(edit self, tick: Tick, marker: Marker, edit finished: List
   }
 
   @counts.waiting = @backlog.photon_count
+  @history = proof_only(@history.with_marker(marker))
+}
+
+fn Builder.add_overflow(edit self) {
+  @timebase.overflow()
+  @history = proof_only(@history.with_overflow())
 }
 
 fn Builder.advance_clock(edit self, tick: Tick) {
+  @history = proof_only(@history.at_tick(tick))
   if not @timebase.advance(tick) { return }
 
   @backlog.note_slip()

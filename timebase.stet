@@ -4,7 +4,7 @@ import ./record { Tick, ticks_per_overflow }
 // The number of laser pulses since the device's clock started.
 pub type Time = Int where it >= 0
 
-pub type Timebase { last_overflow: Time = 0, tick: Tick = 0 }
+pub type Timebase { pub readonly last_overflow: Time = 0, pub readonly tick: Tick = 0 }
   claim every method { @now() >= old @now() }
 
 pub fn Timebase.new() -> Timebase { Timebase {} }

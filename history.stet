@@ -1,0 +1,65 @@
+// Says what a stream of records means, for the claims to be about. It follows README.md's table,
+// calls none of the code that it judges, and is never built.
+import ./record { Marker }
+import ./scan { Scan }
+
+// A marker that arrived, and whether it ended a line that's fit to be drawn.
+pub spec data SeenMarker { marker: Marker, time: Int, ends_line: Bool }
+
+// What the records have said so far. Its lists go back to the last `finish`.
+pub spec data History {
+  scan: Scan,
+  overflows: Int = 0,
+  tick: Int = 0,
+  slips: Int = 0,
+  // Whether the clock has slipped since the last marker.
+  has_slipped: Bool = false,
+  markers: List<SeenMarker> = [],
+}
+
+pub spec fn History.now(self) -> Int { 16_384 * @overflows + @tick }
+
+pub spec fn History.after_all(self, records: [u32]) -> History {
+  last = records.last() else return self
+  @after_all(records[..records.size - 1]).after(last)
+}
+
+pub spec fn History.after(self, word: u32) -> History {
+  (kind, payload, tick) = (Int(word) / (1 << 30), Int(word) / 16_384 % 65_536, Int(word) % 16_384)
+  (frame, row) = (payload / 4096, payload % 4096)
+  match kind {
+    0 => @at_tick(tick)
+    1 => @at_tick(tick).with_marker(Marker { edge: :start, frame, row })
+    2 => @at_tick(tick).with_marker(Marker { edge: :end, frame, row })
+    else => @with_overflow()
+  }
+}
+
+pub spec fn History.after_finish(self) -> History {
+  History { scan: @scan, overflows: @overflows, tick: @tick, slips: @slips }
+}
+
+pub spec fn History.with_overflow(self) -> History {
+  History { ..self, overflows: @overflows + 1, tick: 0 }
+}
+
+// A tick that goes back means that an overflow record was lost.
+pub spec fn History.at_tick(self, tick: Int) -> History {
+  if tick >= @tick { return History { ..self, tick } }
+  History { ..self, tick, overflows: @overflows + 1, slips: @slips + 1, has_slipped: true }
+}
+
+pub spec fn History.with_marker(self, marker: Marker) -> History {
+  seen = SeenMarker { marker, time: @now(), ends_line: @would_end_line(marker) }
+  History { ..self, markers: @markers + [seen], has_slipped: false }
+}
+
+// A line runs from a row's start straight to its end, in the image and in a time that's trusted.
+pub spec fn History.would_end_line(self, marker: Marker) -> Bool {
+  @markers.last() is some(last)
+    and last.marker.edge == :start
+    and marker == Marker { ..last.marker, edge: :end }
+    and marker.row < @scan.height
+    and @scan.min_line_ticks <= @now() - last.time <= @scan.max_line_ticks
+    and not @has_slipped
+}
