@@ -1,5 +1,6 @@
 // Holds the photons since the last marker, until the next one shows where they belong.
-import ./line { Line, Pulse, draw, in_time_order }
+import ./history { Photon, count_between, delay_between, none_come_later }
+import ./line { Line, Pulse, draw, in_time_order, latest_joins, sums_up }
 import ./mirror { Mirror }
 import ./record { Marker }
 import ./scan { Scan }
@@ -12,7 +13,7 @@ pub type Outcome = drawn(Line, Int) | discarded(DiscardReason, Int)
 pub type Backlog {
   pub readonly scan: Scan,
   pub readonly photon_count: Int = 0,
-  mirror: Mirror,
+  pub readonly mirror: Mirror,
   pub readonly last_marker: TimedMarker? = none,
   pub readonly has_slipped: Bool = false,
   // The earlier pulses of this stretch, for as long as it could still be a line.
@@ -20,6 +21,8 @@ pub type Backlog {
   // This is kept apart, since a marker may yet come on the same tick and claim it for the next
   // stretch.
   latest: Pulse = Pulse { time: 0, count: 0, total_delay: 0 },
+  // Every photon since the stream began.
+  pub readonly photons: ProofOnly<List<Photon>> = proof_only([]),
 }
   claim @mirror.width == @scan.width
   claim every method except [end_stretch, end_stream, begin_stretch] {
@@ -32,9 +35,16 @@ pub type Backlog {
   claim if could_be_line(@scan, @last_marker, @latest.time) {
     @photon_count == @pulses.sum(pulse => pulse.count) + @latest.count
   }
+  // **Right pixel.** The pulses keep each photon's time and delay.
+  claim every photon in @photons { photon.time <= @latest.time }
+  claim @latest.count == count_between(@photons, @latest.time, @latest.time + 1)
+  claim @latest.total_delay == delay_between(@photons, @latest.time, @latest.time + 1)
+  claim if could_be_line(@scan, @last_marker, @latest.time) and @last_marker is some(last) {
+    sums_up(@pulses, @photons, last.time, @latest.time)
+  }
 
 pub fn Backlog.new(scan: Scan) -> Backlog {
-  claim identical(result.scan, scan) and result.photon_count == 0
+  claim identical(result.scan, scan) and result.photon_count == 0 and result.photons.is_empty()
   claim result.last_marker is none and not result.has_slipped
 
   Backlog { scan, mirror: Mirror(scan.width, scan.motion) }
@@ -44,11 +54,13 @@ pub fn Backlog.note_slip(edit self) { @has_slipped = true }
 
 pub fn Backlog.add_photon(edit self, time: Time, delay: u16) {
   claim @photon_count == old @photon_count + 1
+  claim @photons == old @photons + [Photon { time, delay }]
 
   @move_to(time)
   @photon_count += 1
   @latest.count += 1
   @latest.total_delay += delay
+  @photons = proof_only(@photons + [Photon { time, delay }])
 }
 
 // Ends the stretch at a marker. Photons on the marker's own tick stay for the next stretch.
@@ -65,6 +77,9 @@ pub fn Backlog.end_stretch(edit self, marker: Marker, time: Time) -> Outcome {
   claim if result is :drawn(line, _) {
     (old @last_marker) is some(first) and line.start_time == first.time and line.end_time == time
   }
+
+  // **Right pixel.**
+  claim if result is :drawn(line, _) { line.shows(@photons, @scan, @mirror) }
 
   claim @last_marker == TimedMarker { marker, time } and not @has_slipped
 
@@ -83,17 +98,18 @@ pub fn Backlog.end_stretch(edit self, marker: Marker, time: Time) -> Outcome {
 // Discards all that's held, as no marker will follow, and returns why and how many.
 pub fn Backlog.end_stream(edit self) -> (DiscardReason, Int) {
   claim result.1 == old @photon_count and @photon_count == 0
-  claim @last_marker is none and not @has_slipped
+  claim @last_marker is none and not @has_slipped and @photons.is_empty()
 
   discarded = (judge_last(@last_marker), @photon_count)
-  @photon_count -= @latest.count
-  @latest = Pulse { time: @latest.time, count: 0, total_delay: 0 }
   @begin_stretch(none)
+  @photon_count = 0
+  @latest = Pulse { time: @latest.time, count: 0, total_delay: 0 }
+  @photons = proof_only([])
   discarded
 }
 
 fn Backlog.begin_stretch(edit self, from: TimedMarker?) {
-  proved require if from is some(first) { first.time <= @latest.time }
+  proved require if from is some(first) { first.time == @latest.time }
 
   @last_marker = from
   @has_slipped = false
@@ -105,6 +121,11 @@ fn Backlog.move_to(edit self, time: Time) {
   require time >= @latest.time
 
   if time == @latest.time { return }
+
+  proof none_come_later(@photons, time, time + 1)
+  proof if could_be_line(@scan, @last_marker, time) and @last_marker is some(last) {
+    latest_joins(@pulses, @latest, @photons, last.time, time)
+  }
 
   passed = replace(edit @latest, Pulse { time, count: 0, total_delay: 0 })
   if could_be_line(@scan, @last_marker, time) { @pulses.push(passed) }

@@ -3,6 +3,8 @@
 import ./record { Marker }
 import ./scan { Scan }
 
+pub spec data Photon { time: Int, delay: Int }
+
 // A marker that arrived, and whether it ended a line that's fit to be drawn.
 pub spec data SeenMarker { marker: Marker, time: Int, ends_line: Bool }
 
@@ -15,6 +17,7 @@ pub spec data History {
   // Whether the clock has slipped since the last marker.
   has_slipped: Bool = false,
   markers: List<SeenMarker> = [],
+  photons: List<Photon> = [],
 }
 
 pub spec fn History.now(self) -> Int { 16_384 * @overflows + @tick }
@@ -28,7 +31,7 @@ pub spec fn History.after(self, word: u32) -> History {
   (kind, payload, tick) = (Int(word) / (1 << 30), Int(word) / 16_384 % 65_536, Int(word) % 16_384)
   (frame, row) = (payload / 4096, payload % 4096)
   match kind {
-    0 => @at_tick(tick)
+    0 => @at_tick(tick).with_photon(payload)
     1 => @at_tick(tick).with_marker(Marker { edge: :start, frame, row })
     2 => @at_tick(tick).with_marker(Marker { edge: :end, frame, row })
     else => @with_overflow()
@@ -49,6 +52,10 @@ pub spec fn History.at_tick(self, tick: Int) -> History {
   History { ..self, tick, overflows: @overflows + 1, slips: @slips + 1, has_slipped: true }
 }
 
+pub spec fn History.with_photon(self, delay: Int) -> History {
+  History { ..self, photons: @photons + [Photon { time: @now(), delay }] }
+}
+
 pub spec fn History.with_marker(self, marker: Marker) -> History {
   seen = SeenMarker { marker, time: @now(), ends_line: @would_end_line(marker) }
   History { ..self, markers: @markers + [seen], has_slipped: false }
@@ -62,4 +69,17 @@ pub spec fn History.would_end_line(self, marker: Marker) -> Bool {
     and marker.row < @scan.height
     and @scan.min_line_ticks <= @now() - last.time <= @scan.max_line_ticks
     and not @has_slipped
+}
+
+pub spec fn count_between(photons: [Photon], from: Int, until: Int) -> Int {
+  photons.count(photon => from <= photon.time < until)
+}
+
+pub spec fn delay_between(photons: [Photon], from: Int, until: Int) -> Int {
+  photons.sum(photon => if from <= photon.time < until { photon.delay } else { 0 })
+}
+
+pub proof fn none_come_later(photons: [Photon], from: Int, until: Int) {
+  require every photon in photons { photon.time < from }
+  claim count_between(photons, from, until) == 0 and delay_between(photons, from, until) == 0
 }

@@ -1,8 +1,11 @@
 // Places the photons of one finished line in its pixels.
+part proofs/line
+
+import ./history { Photon, count_between, delay_between }
 import ./mirror { Mirror }
 import ./pixel { Pixel }
 import ./record { Row }
-import ./scan { LineTicks }
+import ./scan { LineTicks, Scan }
 import ./timebase { Time }
 
 // The photons that followed one laser pulse. They share a place in the image, so only their totals
@@ -17,6 +20,30 @@ pub data Sweep { row: Row, start: Time, duration: LineTicks, is_backward: Bool }
 pub data Line { row: Row, start_time: Time, end_time: Time, pixels: List<Pixel> }
 
 pub spec fn Line.photon_count(self) -> Int { @pixels.sum(pixel => pixel.count) }
+
+// Whether each pixel has the count and total delay of just the photons that came while the laser
+// was on it.
+pub spec fn Line.shows(self, photons: [Photon], scan: Scan, mirror: Mirror) -> Bool {
+  duration = @end_time - @start_time
+  is_backward = scan.is_bidirectional and @row % 2 == 1
+  1 <= duration <= 1 << 32 and @pixels.size == mirror.width and every step in 0..mirror.width {
+    pixel = @pixels[if is_backward { mirror.width - 1 - step } else { step }]
+    from = @start_time + mirror.first_tick(step, duration)
+    until = @start_time + mirror.first_tick(step + 1, duration)
+    pixel.count == count_between(photons, from, until)
+      and pixel.total_delay == delay_between(photons, from, until)
+  }
+}
+
+// Whether the pulses have the totals of the photons, for any span from one time until another.
+pub spec fn sums_up(pulses: [Pulse], photons: [Photon], first: Int, end: Int) -> Bool {
+  every from in first..=end {
+    every until in first..=end {
+      count_in_span(pulses, from, until) == count_between(photons, from, until)
+        and delay_in_span(pulses, from, until) == delay_between(photons, from, until)
+    }
+  }
+}
 
 pub spec fn in_time_order(pulses: [Pulse]) -> Bool {
   every i in 0..pulses.size {

@@ -24,7 +24,7 @@ pub type Builder {
   claim @counts.received == @counts.placed + @counts.waiting + @counts.discarded.total()
   claim @counts.waiting == @backlog.photon_count
   // **True to the records.** Each part agrees with what they've said.
-  claim identical(@backlog.scan, @history.scan)
+  claim identical(@backlog.scan, @history.scan) and @backlog.photons == @history.photons
   claim @timebase.last_overflow == 16_384 * @history.overflows and @timebase.tick == @history.tick
   claim @counts.clock_slips == @history.slips and @backlog.has_slipped == @history.has_slipped
   claim match (@backlog.last_marker, @history.markers.last()) {
@@ -97,12 +97,13 @@ export fn Builder.finish(edit self) -> List<Frame> {
 export fn Builder.tally(self) -> Tally { @counts }
 
 fn Builder.add_photon(edit self, tick: Tick, delay: u16) {
-  claim identical(@history, (old @history).at_tick(tick))
+  claim identical(@history, (old @history).at_tick(tick).with_photon(delay))
 
   @advance_clock(tick)
   @backlog.add_photon(@timebase.now(), delay)
   @counts.received += 1
   @counts.waiting += 1
+  @history = proof_only(@history.with_photon(delay))
 }
 
 fn Builder.add_marker(edit self, tick: Tick, marker: Marker, edit finished: List<Frame>) {

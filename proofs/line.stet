@@ -1,0 +1,37 @@
+part of line
+
+// The pulses still sum up the photons when the latest pulse joins them, and time moves on.
+pub proof fn latest_joins(pulses: [Pulse], latest: Pulse, photons: [Photon], first: Int, end: Int) {
+  require first <= latest.time < end and sums_up(pulses, photons, first, latest.time)
+  require every pulse in pulses { pulse.time < latest.time }
+  require every photon in photons { photon.time <= latest.time }
+  require latest.count == count_between(photons, latest.time, latest.time + 1)
+  require latest.total_delay == delay_between(photons, latest.time, latest.time + 1)
+  claim sums_up(pulses + [latest], photons, first, end)
+
+  prove every from in first..=end {
+    every until in first..=end {
+      count_in_span(pulses + [latest], from, until) == count_between(photons, from, until)
+        and delay_in_span(pulses + [latest], from, until) == delay_between(photons, from, until)
+    }
+  } by {
+    pulses_end_before(pulses, latest.time, from, until)
+    photons_end_at(photons, latest.time, from, until)
+  }
+}
+
+proof fn pulses_end_before(pulses: [Pulse], now: Int, from: Int, until: Int) {
+  require every pulse in pulses { pulse.time < now }
+  claim count_in_span(pulses, from, until) == count_in_span(pulses, min(from, now), min(until, now))
+  claim delay_in_span(pulses, from, until) == delay_in_span(pulses, min(from, now), min(until, now))
+}
+
+proof fn photons_end_at(photons: [Photon], now: Int, from: Int, until: Int) {
+  require every photon in photons { photon.time <= now }
+  claim count_between(photons, from, until)
+    == count_between(photons, min(from, now), min(until, now))
+      + if from <= now < until { count_between(photons, now, now + 1) } else { 0 }
+  claim delay_between(photons, from, until)
+    == delay_between(photons, min(from, now), min(until, now))
+      + if from <= now < until { delay_between(photons, now, now + 1) } else { 0 }
+}
