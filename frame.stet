@@ -71,6 +71,12 @@ pub spec fn Framer.photon_count(self) -> Int {
 
 pub spec fn photons_in(frames: [Frame]) -> Int { frames.sum(frame => frame.photon_count()) }
 
+pub spec fn Framer.lines(self) -> [Line] {
+  if @open is some(frame) { frame.lines } else { [] }
+}
+
+pub spec fn lines_in(frames: [Frame]) -> [Line] { frames.flat_map(frame => frame.lines) }
+
 // Takes the next marker, with the line that it ends if that's whole. Adds any frames that are over
 // to `finished`.
 pub fn Framer.mark(
@@ -90,6 +96,12 @@ pub fn Framer.mark(
   claim photons_in(finished) + @photon_count()
     == old (photons_in(finished) + @photon_count())
       + if (old whole) is some(line) { line.photon_count() } else { 0 }
+
+  // No line is lost, changed or made up.
+  claim identical(
+    lines_in(finished) + @lines(),
+    old (lines_in(finished) + @lines()) + if (old whole) is some(line) { [line] } else { [] },
+  )
 
   // The scanner has left the image, so any later row belongs to another pass.
   if marker.row >= @height { return @close(edit finished) }
@@ -116,6 +128,7 @@ pub fn Framer.mark(
 pub fn Framer.close(edit self, edit finished: List<Frame>) {
   claim @width == old @width and @height == old @height and @photon_count() == 0
   claim photons_in(finished) == old (photons_in(finished) + @photon_count())
+  claim identical(lines_in(finished), old (lines_in(finished) + @lines())) and @lines().is_empty()
 
   if @open.take() is some(frame) { finished.push(frame) }
 }

@@ -1,8 +1,10 @@
 // Sorts a scanning microscope's photon arrivals into pixels and frames.
 import ./accumulator
 import ./backlog { Backlog }
-import ./frame { Frame, Framer, photons_in }
-import ./history { History }
+import ./frame { Frame, Framer, lines_in, photons_in }
+import ./history { History, Photon }
+import ./line { Line, lines_stay_true }
+import ./mirror { Mirror }
 import ./record { Marker, Tick, decode, is_photon }
 import ./scan { Scan }
 import ./tally { Tally }
@@ -32,6 +34,14 @@ pub type Builder {
     (none, none) => true
     else => false
   }
+  claim are_true(@framer.lines(), @history, @backlog.mirror)
+
+// Whether the lines have ended, and show the photons of the records.
+spec fn are_true(lines: [Line], history: History, mirror: Mirror) -> Bool {
+  every line in lines {
+    line.end_time <= history.now() and line.shows(history.photons, history.scan, mirror)
+  }
+}
 
 // The placed photons that have left in finished frames.
 pub spec fn Builder.photons_returned(self) -> Int { @counts.placed - @framer.photon_count() }
@@ -58,14 +68,28 @@ export fn Builder.push(edit self, records: [u32]) -> List<Frame> {
   claim @tally().received == old @tally().received + records.count(is_photon)
   claim @photons_returned() == old @photons_returned() + photons_in(result)
 
+  // **Right pixel.**
+  claim are_true(lines_in(result), @history, @backlog.mirror)
+
   var finished = List<Frame>()
   for at, word in records {
     invariant identical(@history, (old @history).after_all(records[..at]))
     invariant @counts.received == old @counts.received + records[..at].count(is_photon)
     invariant @photons_returned() == old @photons_returned() + photons_in(finished)
+    invariant are_true(lines_in(finished), @history, @backlog.mirror)
 
     match decode(word) {
-      :photon(tick, delay) => @add_photon(tick, delay)
+      :photon(tick, delay) => {
+        spec next = Photon { time: @history.at_tick(tick).now(), delay }
+        proof lines_stay_true(
+          lines_in(finished),
+          @history.photons,
+          next,
+          @history.scan,
+          @backlog.mirror,
+        )
+        @add_photon(tick, delay)
+      }
       :marker(tick, marker) => @add_marker(tick, marker, edit finished)
       :overflow => @add_overflow()
     }
@@ -82,6 +106,9 @@ export fn Builder.finish(edit self) -> List<Frame> {
   // **Counted once.** Nothing stays behind.
   claim @tally().received == old @tally().received and @tally().waiting == 0
   claim @photons_returned() == old @photons_returned() + photons_in(result) == @tally().placed
+
+  // **Right pixel.**
+  claim are_true(lines_in(result), old @history, @backlog.mirror)
 
   (reason, count) = @backlog.end_stream()
   @counts.discarded.add(reason, count)
@@ -100,6 +127,8 @@ fn Builder.add_photon(edit self, tick: Tick, delay: u16) {
   claim identical(@history, (old @history).at_tick(tick).with_photon(delay))
 
   @advance_clock(tick)
+  spec next = Photon { time: @history.now(), delay }
+  proof lines_stay_true(@framer.lines(), @history.photons, next, @history.scan, @backlog.mirror)
   @backlog.add_photon(@timebase.now(), delay)
   @counts.received += 1
   @counts.waiting += 1
@@ -111,6 +140,9 @@ fn Builder.add_marker(edit self, tick: Tick, marker: Marker, edit finished: List
   claim @counts.received == old @counts.received
   claim @photons_returned() - photons_in(finished)
     == old (@photons_returned() - photons_in(finished))
+  claim if old are_true(lines_in(finished), @history, @backlog.mirror) {
+    are_true(lines_in(finished), @history, @backlog.mirror)
+  }
 
   @advance_clock(tick)
   time = @timebase.now()

@@ -35,3 +35,18 @@ proof fn photons_end_at(photons: [Photon], now: Int, from: Int, until: Int) {
     == delay_between(photons, min(from, now), min(until, now))
       + if from <= now < until { delay_between(photons, now, now + 1) } else { 0 }
 }
+
+// A photon that comes after some lines have ended changes none of them.
+pub proof fn lines_stay_true(
+  lines: [Line],
+  photons: [Photon],
+  next: Photon,
+  scan: Scan,
+  mirror: Mirror,
+) {
+  require every line in lines {
+    line.end_time <= next.time and line.shows(photons, scan, mirror)
+  }
+
+  claim every line in lines { line.shows(photons + [next], scan, mirror) }
+}
