@@ -1,4 +1,5 @@
 // Gathers lines into frames.
+import ./history { SeenMarker, ends_intact, position_of }
 import ./line { Line }
 import ./record { FrameCounter, Marker }
 import ./scan { Side }
@@ -24,6 +25,28 @@ pub type Frame {
   }
 
 pub spec fn Frame.photon_count(self) -> Int { @lines.sum(line => line.photon_count()) }
+
+// Whether two markers are a line's own start and end, with this frame's counter.
+spec fn Frame.is_between(self, line: Line, start: SeenMarker, end: SeenMarker) -> Bool {
+  start.marker == Marker { edge: :start, frame: @scanner_counter(), row: line.row }
+    and end.marker == Marker { edge: :end, frame: @scanner_counter(), row: line.row }
+    and start.time == line.start_time
+    and end.time == line.end_time
+    and end.ends_line
+}
+
+// Whether each line runs from one of the markers to the very next.
+pub spec fn Frame.comes_from(self, markers: [SeenMarker]) -> Bool {
+  every line in @lines {
+    any at in 1..markers.size { @is_between(line, markers[at - 1], markers[at]) }
+  }
+}
+
+// Whether the lines begin and end at these markers, two for each in turn.
+pub spec fn Frame.is_made_of(self, markers: [SeenMarker]) -> Bool {
+  markers.size == 2 * @lines.size
+    and every row, line in @lines { @is_between(line, markers[2 * row], markers[2 * row + 1]) }
+}
 
 // Returns the lines that arrived whole, from top to bottom. Only a flagged frame lacks any.
 export fn Frame.whole_lines(self) -> [Line] { @lines }
@@ -60,8 +83,31 @@ export fn Frame.scanner_counter(self) -> FrameCounter { @counter }
 export fn Frame.first_marker_time(self) -> Time { @start_time }
 
 // Holds the frame that's being scanned.
-pub type Framer { pub readonly width: Side, pub readonly height: Side, open: Frame? = none }
+pub type Framer {
+  pub readonly width: Side,
+  pub readonly height: Side,
+  open: Frame? = none,
+  // Every marker since the stream began.
+  pub readonly markers: ProofOnly<List<SeenMarker>> = proof_only([]),
+}
   claim if @open is some(frame) { frame.width == @width and frame.height == @height }
+  // A frame is open for as long as it has markers to come.
+  claim (@open is not none)
+    == (@markers.last() is some(last) and position_of(last.marker) < 2 * @height - 1)
+  claim if @open is some(frame) { frame.keeps_up_with(@markers) }
+
+// Whether the frame has come as far as the last marker, and has every line so far just if it has
+// lost no marker.
+spec fn Frame.keeps_up_with(self, markers: [SeenMarker]) -> Bool {
+  first = markers.size - 1 - @reached
+  markers.last() is some(last)
+    and last.marker.frame == @counter
+    and position_of(last.marker) == @reached
+    and @comes_from(markers)
+    and 2 * @lines.size <= @reached + 1
+    and (2 * @lines.size >= @reached) == ends_intact(markers, @reached + 1)
+    and if 2 * @lines.size >= @reached { @is_made_of(markers[first..first + 2 * @lines.size]) }
+}
 
 pub fn Framer.new(width: Side, height: Side) -> Framer { Framer { width, height } }
 
@@ -75,7 +121,7 @@ pub spec fn Framer.lines(self) -> [Line] {
   if @open is some(frame) { frame.lines } else { [] }
 }
 
-pub spec fn lines_in(frames: [Frame]) -> [Line] { frames.flat_map(frame => frame.lines) }
+pub spec fn lines_in(frames: [Frame]) -> [Line] { frames.flat_map(frame => frame.whole_lines()) }
 
 // Takes the next marker, with the line that it ends if that's whole. Adds any frames that are over
 // to `finished`.
@@ -88,6 +134,13 @@ pub fn Framer.mark(
 ) {
   proved require if whole is some(line) {
     marker.edge == :end and line.row == marker.row < @height and line.pixels.size == @width
+  }
+
+  proved require if whole is some(line) {
+    @markers.last() is some(last)
+      and last.marker == Marker { ..marker, edge: :start }
+      and line.start_time == last.time
+      and line.end_time == time
   }
 
   claim @width == old @width and @height == old @height
@@ -103,9 +156,28 @@ pub fn Framer.mark(
     old (lines_in(finished) + @lines()) + if (old whole) is some(line) { [line] } else { [] },
   )
 
-  // The scanner has left the image, so any later row belongs to another pass.
-  if marker.row >= @height { return @close(edit finished) }
-  if @open is some(frame) and not frame.continues_with(marker) { @close(edit finished) }
+  spec seen = SeenMarker { marker, time, ends_line: (old whole) is not none }
+
+  claim @markers == old @markers + [seen]
+
+  // **Flagged.**
+  claim if old all_come_from(finished, @markers) { all_come_from(finished, @markers) }
+  claim if ends_intact(@markers, 2 * @height) {
+    finished.last() is some(frame)
+      and frame.is_made_of(@markers[@markers.size - 2 * @height..])
+      and identical(unflagged(finished), old unflagged(finished) + [frame])
+  } else {
+    identical(unflagged(finished), old unflagged(finished))
+  }
+
+  // Once the scanner has left the image, any later row belongs to another pass.
+  is_below = marker.row >= @height
+  if @open is some(frame) and (is_below or not frame.continues_with(marker)) {
+    close(edit @open, edit finished)
+  }
+
+  @markers = proof_only(@markers + [seen])
+  if is_below { return }
 
   var frame = @open.take() else Frame {
     width: @width,
@@ -124,13 +196,33 @@ pub fn Framer.mark(
   }
 }
 
-// Adds the open frame, if there is one, to `finished`.
-pub fn Framer.close(edit self, edit finished: List<Frame>) {
+// Adds the open frame, if there is one, to `finished`, as no marker will follow.
+pub fn Framer.end_stream(edit self, edit finished: List<Frame>) {
   claim @width == old @width and @height == old @height and @photon_count() == 0
   claim photons_in(finished) == old (photons_in(finished) + @photon_count())
   claim identical(lines_in(finished), old (lines_in(finished) + @lines())) and @lines().is_empty()
+  claim @markers.is_empty()
 
-  if @open.take() is some(frame) { finished.push(frame) }
+  // **Flagged.**
+  claim if old all_come_from(finished, @markers) { all_come_from(finished, old @markers) }
+  claim identical(unflagged(finished), old unflagged(finished))
+
+  close(edit @open, edit finished)
+  @markers = proof_only([])
+}
+
+fn close(edit open: Frame?, edit finished: List<Frame>) {
+  if open.take() is some(frame) { finished.push(frame) }
+}
+
+pub spec fn all_come_from(frames: [Frame], markers: [SeenMarker]) -> Bool {
+  every frame in frames { frame.comes_from(markers) }
+}
+
+pub spec fn unflagged(frames: [Frame]) -> [Frame] { frames.filter(frame => not frame.is_flagged()) }
+
+pub spec fn are_made_of(frames: [Frame], markers: [List<SeenMarker>]) -> Bool {
+  frames.size == markers.size and every at, frame in frames { frame.is_made_of(markers[at]) }
 }
 
 // A marker that goes back begins a new frame even if the counter is the same, as it is when a scan

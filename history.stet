@@ -83,3 +83,29 @@ pub proof fn none_come_later(photons: [Photon], from: Int, until: Int) {
   require every photon in photons { photon.time < from }
   claim count_between(photons, from, until) == 0 and delay_between(photons, from, until) == 0
 }
+
+// Whether the last `count` markers are the first ones of one frame: each row's start and then its
+// end, from the top, with one counter and nothing in between, and every line fit to be drawn.
+pub spec fn ends_intact(markers: [SeenMarker], count: Int) -> Bool {
+  first = markers.size - count
+  0 <= first < markers.size and every at in first..markers.size {
+    seen = markers[at]
+    seen.marker.frame == markers[first].marker.frame
+      and position_of(seen.marker) == at - first
+      and seen.ends_line == (seen.marker.edge == :end)
+  }
+}
+
+// Returns the markers of each frame that lost none of them, in order. It leaves out the frames that
+// ended within the first `skip` markers.
+pub spec fn intact_frames(markers: [SeenMarker], height: Int, skip: Int) -> List<List<SeenMarker>> {
+  if markers.size <= max(skip, 0) { return [] }
+
+  earlier = intact_frames(markers[..markers.size - 1], height, skip)
+  if not ends_intact(markers, 2 * height) { return earlier }
+  earlier + [markers[markers.size - 2 * height..]]
+}
+
+pub spec fn position_of(marker: Marker) -> Int {
+  2 * marker.row + if marker.edge == :end { 1 } else { 0 }
+}

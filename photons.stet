@@ -1,8 +1,8 @@
 // Sorts a scanning microscope's photon arrivals into pixels and frames.
 import ./accumulator
 import ./backlog { Backlog }
-import ./frame { Frame, Framer, lines_in, photons_in }
-import ./history { History, Photon }
+import ./frame { Frame, Framer, all_come_from, are_made_of, lines_in, photons_in, unflagged }
+import ./history { History, Photon, intact_frames }
 import ./line { Line, lines_stay_true }
 import ./mirror { Mirror }
 import ./record { Marker, Tick, decode, is_photon }
@@ -34,6 +34,7 @@ pub type Builder {
     (none, none) => true
     else => false
   }
+  claim @framer.markers == @history.markers
   claim are_true(@framer.lines(), @history, @backlog.mirror)
 
 // Whether the lines have ended, and show the photons of the records.
@@ -71,12 +72,25 @@ export fn Builder.push(edit self, records: [u32]) -> List<Frame> {
   // **Right pixel.**
   claim are_true(lines_in(result), @history, @backlog.mirror)
 
+  // **No turnaround.** Each line runs from its own start marker straight to its own end marker, and
+  // both had its frame's counter.
+  claim all_come_from(result, @history.markers)
+
+  // **Flagged.** The unflagged frames are just those that lost no marker and had no bad timing.
+  spec earlier = old @history.markers.size
+  claim are_made_of(unflagged(result), intact_frames(@history.markers, @framer.height, earlier))
+
   var finished = List<Frame>()
   for at, word in records {
     invariant identical(@history, (old @history).after_all(records[..at]))
     invariant @counts.received == old @counts.received + records[..at].count(is_photon)
     invariant @photons_returned() == old @photons_returned() + photons_in(finished)
     invariant are_true(lines_in(finished), @history, @backlog.mirror)
+    invariant all_come_from(finished, @history.markers) and earlier <= @history.markers.size
+    invariant are_made_of(
+      unflagged(finished),
+      intact_frames(@history.markers, @framer.height, earlier),
+    )
 
     match decode(word) {
       :photon(tick, delay) => {
@@ -110,12 +124,18 @@ export fn Builder.finish(edit self) -> List<Frame> {
   // **Right pixel.**
   claim are_true(lines_in(result), old @history, @backlog.mirror)
 
+  // **No turnaround.**
+  claim all_come_from(result, old @history.markers)
+
+  // **Flagged.** A frame that's still open lacks its last marker.
+  claim unflagged(result).is_empty()
+
   (reason, count) = @backlog.end_stream()
   @counts.discarded.add(reason, count)
   @counts.waiting = 0
 
   var finished = List<Frame>()
-  @framer.close(edit finished)
+  @framer.end_stream(edit finished)
   @history = proof_only(@history.after_finish())
   finished
 }
@@ -144,14 +164,26 @@ fn Builder.add_marker(edit self, tick: Tick, marker: Marker, edit finished: List
     are_true(lines_in(finished), @history, @backlog.mirror)
   }
 
+  claim if old all_come_from(finished, @history.markers) {
+    all_come_from(finished, @history.markers)
+  }
+
+  claim every skip in 0..@history.markers.size {
+    if old are_made_of(unflagged(finished), intact_frames(@history.markers, @framer.height, skip)) {
+      are_made_of(unflagged(finished), intact_frames(@history.markers, @framer.height, skip))
+    }
+  }
+
   @advance_clock(tick)
   time = @timebase.now()
   match take @backlog.end_stretch(marker, time) {
     :drawn(whole, count) => {
+      prove @history.would_end_line(marker)
       @counts.placed += count
       @framer.mark(marker, time, whole, edit finished)
     }
     :discarded(reason, count) => {
+      prove not @history.would_end_line(marker)
       @counts.discarded.add(reason, count)
       @framer.mark(marker, time, none, edit finished)
     }
