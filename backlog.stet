@@ -78,6 +78,11 @@ pub fn Backlog.end_stretch(edit self, marker: Marker, time: Time) -> Outcome {
     (old @last_marker) is some(first) and line.start_time == first.time and line.end_time == time
   }
 
+  // **The right reason.**
+  claim if result is :discarded(reason, _) {
+    old judge(@scan, @last_marker, TimedMarker { marker, time }, @has_slipped) == :discard(reason)
+  }
+
   // **Right pixel.**
   claim if result is :drawn(line, _) { line.shows(@photons, @scan, @mirror) }
 

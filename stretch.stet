@@ -1,7 +1,8 @@
 // The markers cut the stream into stretches. This decides whether a stretch is a line of the image,
 // or else why its photons are discarded.
+import ./history { position_of }
 import ./line { Sweep }
-import ./record { Edge, Marker, frame_counter_period }
+import ./record { Edge, Marker, frame_counter_period, max_rows }
 import ./scan { Scan }
 import ./timebase { Time }
 
@@ -32,7 +33,19 @@ pub fn judge(scan: Scan, from: TimedMarker?, to: TimedMarker, has_slipped: Bool)
       and sweep.is_backward == (scan.is_bidirectional and sweep.row % 2 == 1)
   }
 
+  // **The right reason.** No marker is called missing that a scanner wouldn't have sent, however
+  // many rows it sweeps below the image, and none goes unreported.
+  claim if from is some(last) {
+    is_next = any rows in scan.height..=max_rows { sends_next(rows, last.marker, to.marker) }
+    (result == :discard(:missing_marker)) == not is_next
+      and (result == :discard(:turnaround)) == (is_next and last.marker.edge == :end)
+      and (result == :discard(:outside_scan))
+        == (is_next and last.marker.edge == :start and last.marker.row >= scan.height)
+  }
+
   first = from else return :discard(reason_beyond(to.marker, expected: :start))
+  spec fewest = max(scan.height, max(first.marker.row, to.marker.row) + 1)
+  prove follows(scan, first.marker, to.marker) == sends_next(fewest, first.marker, to.marker)
   if not follows(scan, first.marker, to.marker) { return :discard(:missing_marker) }
   if first.marker.edge == :end { return :discard(:turnaround) }
 
@@ -67,4 +80,15 @@ fn follows(scan: Scan, before: Marker, after: Marker) -> Bool {
     and after.row == 0
 
   after.edge == :start and (is_next_row or is_next_frame)
+}
+
+// Whether a scanner that sweeps this many rows sends one marker straight after the other.
+spec fn sends_next(rows: Int, before: Marker, after: Marker) -> Bool {
+  next = position_of(before) + 1
+  before.row < rows
+    and if next < 2 * rows {
+      after.frame == before.frame and position_of(after) == next
+    } else {
+      after.frame == (before.frame + 1) % 16 and position_of(after) == 0
+    }
 }
