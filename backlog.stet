@@ -24,7 +24,7 @@ pub type Backlog {
   // Every photon since the stream began.
   pub readonly photons: ProofOnly<List<Photon>> = proof_only([]),
 }
-  claim @mirror.width == @scan.width
+  claim @mirror.width == @scan.width and identical(@mirror.motion, @scan.motion)
   claim every method except [end_stretch, end_stream, begin_stretch] {
     @last_marker == old @last_marker
   }

@@ -9,16 +9,20 @@ const parts_per_pixel = 1 << 16
 type Parts = Int where 0 <= it <= 1 << 28
 
 // `boundaries` has the point where each step begins, and then the end of the line.
-pub type Mirror { pub readonly width: Side, boundaries: List<Parts> }
+pub type Mirror { pub readonly width: Side, pub readonly motion: Motion, boundaries: List<Parts> }
   where boundaries.size == width + 1
     and boundaries[0] == 0
     and boundaries[width] == width * parts_per_pixel
     and every step in 0..width { boundaries[step] < boundaries[step + 1] }
+  claim if @motion is :linear {
+    every step in 0..=@width { @boundaries[step] == step * parts_per_pixel }
+  }
 
 pub fn Mirror.new(width: Side, motion: Motion) -> Mirror {
-  claim result.width == width
+  claim result.width == width and identical(result.motion, motion)
 
-  Mirror { width, boundaries: List.filled_by(width + 1, step => boundary(step, width, motion)) }
+  boundaries = List.filled_by(width + 1, step => boundary(step, width, motion))
+  Mirror { width, motion, boundaries }
 }
 
 fn boundary(step: Int, width: Side, motion: Motion) -> Parts {
@@ -48,4 +52,12 @@ pub fn Mirror.first_tick(self, step: Int, duration: LineTicks) -> Int {
 pub proof fn Mirror.steps_are_in_order(self, step: Int, duration: LineTicks) {
   require 0 <= step < @width
   claim @first_tick(step, duration) <= @first_tick(step + 1, duration)
+}
+
+// **Right pixel.** A linear mirror gives each pixel an equal share of the line's time, and a tick
+// goes to the share that holds its middle.
+pub proof fn Mirror.shares_are_equal(self, step: Int, tick: Int, duration: LineTicks) {
+  require @motion is :linear and 0 <= step < @width
+  claim (@first_tick(step, duration) <= tick < @first_tick(step + 1, duration))
+    == (2 * step * duration <= (2 * tick + 1) * @width < 2 * (step + 1) * duration)
 }
