@@ -11,6 +11,13 @@ pub type Accumulator { width: Side, rows: List<List<Pixel>>, frames: Int = 0 }
   claim every pixels in @rows { pixels.size == @width }
 
 export fn Accumulator.new(width: Side, height: Side) -> Accumulator {
+  claim result.frame_count() == 0 and result.width == width and result.rows.size == height
+  claim every y in 0..height {
+    every pixel in result.row(y) {
+      pixel == Pixel { count: 0, brightness: 0.0, total_delay: 0, mean_delay: none }
+    }
+  }
+
   Accumulator { width, rows: List.filled(height, List.filled(width, Pixel(0, 0.0, 0))) }
 }
 
@@ -60,6 +67,8 @@ spec fn is_sum(sum: [Pixel], a: [Pixel], b: [Pixel]) -> Bool {
   sum.size == a.size == b.size and every x in 0..sum.size {
     sum[x].count == a[x].count + b[x].count
       and sum[x].total_delay == a[x].total_delay + b[x].total_delay
+      and identical(sum[x].brightness, a[x].brightness + b[x].brightness)
+      and sum[x].has_true_mean()
   }
 }
 

@@ -21,8 +21,8 @@ pub data Line { row: Row, start_time: Time, end_time: Time, pixels: List<Pixel> 
 
 pub spec fn Line.photon_count(self) -> Int { @pixels.sum(pixel => pixel.count) }
 
-// Whether each pixel has the count and total delay of just the photons that came while the laser
-// was on it.
+// Whether each pixel has the count, total delay and average of just the photons that came while the
+// laser was on it.
 pub spec fn Line.shows(self, photons: [Photon], scan: Scan, mirror: Mirror) -> Bool {
   duration = @end_time - @start_time
   is_backward = scan.is_bidirectional and @row % 2 == 1
@@ -32,6 +32,7 @@ pub spec fn Line.shows(self, photons: [Photon], scan: Scan, mirror: Mirror) -> B
     until = @start_time + mirror.first_tick(step + 1, duration)
     pixel.count == count_between(photons, from, until)
       and pixel.total_delay == delay_between(photons, from, until)
+      and pixel.has_true_mean()
   }
 }
 
@@ -63,6 +64,7 @@ spec fn delay_in_span(pulses: [Pulse], from: Int, until: Int) -> Int {
 spec fn holds_span(pixel: Pixel, pulses: [Pulse], from: Int, until: Int) -> Bool {
   pixel.count == count_in_span(pulses, from, until)
     and pixel.total_delay == delay_in_span(pulses, from, until)
+    and pixel.has_true_mean()
 }
 
 // Returns the time that the laser reaches a step's pixel.

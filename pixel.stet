@@ -9,6 +9,12 @@ pub data Pixel {
   mean_delay: F64?,
 }
 
+// Whether the average is the total delay over the count, and is absent just if the pixel is dark.
+pub spec fn Pixel.has_true_mean(self) -> Bool {
+  mean = @mean_delay else return @count == 0
+  @count != 0 and identical(mean, F64(@total_delay) / F64(@count))
+}
+
 pub fn Pixel.new(count: Int, brightness: F64, total_delay: Int) -> Pixel {
   mean_delay = if count == 0 { none } else { some(F64(total_delay) / F64(count)) }
   Pixel { count, brightness, total_delay, mean_delay }
