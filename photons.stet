@@ -141,7 +141,12 @@ export fn Builder.finish(edit self) -> List<Frame> {
 }
 
 // Returns where the photons have gone so far.
-export fn Builder.tally(self) -> Tally { @counts }
+export fn Builder.tally(self) -> Tally {
+  claim result.received == result.placed + result.waiting + result.discarded.total()
+  claim result.clock_slips == @history.slips
+
+  @counts
+}
 
 fn Builder.add_photon(edit self, tick: Tick, delay: u16) {
   claim identical(@history, (old @history).at_tick(tick).with_photon(delay))
