@@ -15,15 +15,8 @@ pub proof fn latest_joins(pulses: [Pulse], latest: Pulse, photons: [Photon], fir
         and delay_in_span(pulses + [latest], from, until) == delay_between(photons, from, until)
     }
   } by {
-    pulses_end_before(pulses, latest.time, from, until)
     photons_end_at(photons, latest.time, from, until)
   }
-}
-
-proof fn pulses_end_before(pulses: [Pulse], now: Int, from: Int, until: Int) {
-  require every pulse in pulses { pulse.time < now }
-  claim count_in_span(pulses, from, until) == count_in_span(pulses, min(from, now), min(until, now))
-  claim delay_in_span(pulses, from, until) == delay_in_span(pulses, min(from, now), min(until, now))
 }
 
 proof fn photons_end_at(photons: [Photon], now: Int, from: Int, until: Int) {
