@@ -1,7 +1,7 @@
 // Places the photons of one finished line in its pixels.
 part proofs/line
 
-import ./history { Photon, count_between, delay_between }
+import ./history { History, Photon, count_between, delay_between }
 import ./mirror { Mirror }
 import ./pixel { Pixel }
 import ./record { Row }
@@ -33,6 +33,13 @@ pub spec fn Line.shows(self, photons: [Photon], scan: Scan, mirror: Mirror) -> B
     pixel.count == count_between(photons, from, until)
       and pixel.total_delay == delay_between(photons, from, until)
       and pixel.has_true_mean()
+  }
+}
+
+// Whether the lines have ended, and show the photons of the records.
+pub spec fn are_true(lines: [Line], history: History, mirror: Mirror) -> Bool {
+  every line in lines {
+    line.end_time <= history.now() and line.shows(history.photons, history.scan, mirror)
   }
 }
 

@@ -2,9 +2,8 @@
 import ./accumulator
 import ./backlog { Backlog }
 import ./frame { Frame, Framer, all_come_from, are_made_of, lines_in, photons_in, unflagged }
-import ./history { History, Photon, intact_frames }
-import ./line { Line, lines_stay_true }
-import ./mirror { Mirror }
+import ./history { History, intact_frames }
+import ./line { are_true, lines_stay_true }
 import ./record { Marker, Tick, decode, is_photon }
 import ./scan { Scan }
 import ./tally { Tally }
@@ -19,7 +18,8 @@ pub type Builder {
   backlog: Backlog,
   framer: Framer,
   counts: Tally,
-  pub readonly history: ProofOnly<History>,
+  // What the records have said, which only proofs see.
+  history: ProofOnly<History>,
 }
   claim @framer.width == @backlog.scan.width and @framer.height == @backlog.scan.height
   // **Counted once.**
@@ -36,13 +36,6 @@ pub type Builder {
   }
   claim @framer.markers == @history.markers
   claim are_true(@framer.lines(), @history, @backlog.mirror)
-
-// Whether the lines have ended, and show the photons of the records.
-spec fn are_true(lines: [Line], history: History, mirror: Mirror) -> Bool {
-  every line in lines {
-    line.end_time <= history.now() and line.shows(history.photons, history.scan, mirror)
-  }
-}
 
 // The placed photons that have left in finished frames.
 pub spec fn Builder.photons_returned(self) -> Int { @counts.placed - @framer.photon_count() }
@@ -94,14 +87,7 @@ export fn Builder.push(edit self, records: [u32]) -> List<Frame> {
 
     match decode(word) {
       :photon(tick, delay) => {
-        spec next = Photon { time: @history.at_tick(tick).now(), delay }
-        proof lines_stay_true(
-          lines_in(finished),
-          @history.photons,
-          next,
-          @history.scan,
-          @backlog.mirror,
-        )
+        proof lines_stay_true(lines_in(finished), @history.at_tick(tick), delay, @backlog.mirror)
         @add_photon(tick, delay)
       }
       :marker(tick, marker) => @add_marker(tick, marker, edit finished)
@@ -152,8 +138,7 @@ fn Builder.add_photon(edit self, tick: Tick, delay: u16) {
   claim identical(@history, (old @history).at_tick(tick).with_photon(delay))
 
   @advance_clock(tick)
-  spec next = Photon { time: @history.now(), delay }
-  proof lines_stay_true(@framer.lines(), @history.photons, next, @history.scan, @backlog.mirror)
+  proof lines_stay_true(@framer.lines(), @history, delay, @backlog.mirror)
   @backlog.add_photon(@timebase.now(), delay)
   @counts.received += 1
   @counts.waiting += 1

@@ -30,16 +30,7 @@ proof fn photons_end_at(photons: [Photon], now: Int, from: Int, until: Int) {
 }
 
 // A photon that comes after some lines have ended changes none of them.
-pub proof fn lines_stay_true(
-  lines: [Line],
-  photons: [Photon],
-  next: Photon,
-  scan: Scan,
-  mirror: Mirror,
-) {
-  require every line in lines {
-    line.end_time <= next.time and line.shows(photons, scan, mirror)
-  }
-
-  claim every line in lines { line.shows(photons + [next], scan, mirror) }
+pub proof fn lines_stay_true(lines: [Line], history: History, delay: Int, mirror: Mirror) {
+  require are_true(lines, history, mirror)
+  claim are_true(lines, history.with_photon(delay), mirror)
 }
