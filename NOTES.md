@@ -7,6 +7,10 @@
   behind the mirror. Everything from a line's end to the next line's start is turnaround.
 - **Is brightness the raw count?** A resonant mirror lingers at the edges, so raw counts are higher
   there. Each pixel gives both the exact count and a brightness that's corrected for that.
+- **Can a scanner lose exactly 16 frames' markers in a row?** We assume not. Between two lines, that
+  loss can't be seen, so it breaks rule 3. A wider counter or a limit on the turnaround would show it.
+- **Should a stray marker from below the image flag a frame that's otherwise whole?** We flag it,
+  since the same records come from a scan that lost its bottom rows, restarted and lost its top ones.
 
 ## Rules that must always hold
 1. Every photon is counted in exactly one pixel or under one discard reason.
@@ -31,6 +35,6 @@
   can't be seen between lines. Inside a line, `max_line_ticks` catches it.
 - A row at or past `height` is outside the scan, and doesn't flag a frame that's already whole. Its
   marker ends a frame that isn't, which is then flagged.
-- Records may follow `finish`. The clock and the tally carry on, so a device whose clock restarts
-  needs a new Builder.
+- Records may follow `finish`, but no line or frame reaches across it. The clock and the tally carry
+  on, so a device whose clock restarts needs a new Builder.
 - An accumulated pixel's count and brightness are sums, and its average is over all its photons.

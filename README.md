@@ -71,22 +71,40 @@ Each is a `uint32_t`, and they come in time order. A tick is one laser pulse.
 
 ## How far to trust it
 
-**Proved,** for any records:
+**Proved,** for any records and any order of `push` and `finish`, from the packed words to the
+returned frames. history.stet says what the claims take the records to mean.
 - Every photon that's pushed is in one pixel, under one discard reason, or still waiting. After
   `finish`, none is waiting, and the pixels of the returned frames hold all that were placed.
 - A line is drawn exactly when a start marker is followed by the end marker of the same row and frame
-  counter, in a row of the image, with a time inside your limits and no slip of the clock. It holds
-  only photons timed from the first of those up to the second, so none from a turnaround.
-- Drawing a line gives each pixel the count and total delay of the photons in its share of the line's
-  time, from the right on a backward line.
-- A frame is flagged exactly when it lacks a row.
-- An accumulator refuses a flagged frame and stays unchanged. It adds all the counts and delays of
-  any other frame of its size.
+  counter, in a row of the image, with a time inside your limits, and with no slip of the clock or
+  `finish` between them. It has those markers' times, and its frame has their counter.
+- Each pixel of a line has the count, total delay and average of just the photons in its share of the
+  line's time, from the right on a backward line. The shares lie between the two markers, so no
+  photon comes from a turnaround. With a linear mirror they're equal, to the nearest tick.
+- A frame is flagged exactly when it lacks a row. An unflagged frame is made of every row's two
+  markers, which arrived in order, with one counter and no other marker among them. Each such run of
+  markers whose lines are all drawn gives one unflagged frame, from the `push` that completes it.
+- `clock_slips` is the number of times that a tick went back.
+- Between two markers, the reason is `missing_marker` exactly when no scanner with at least your
+  number of rows would send one after the other. Otherwise it's `turnaround` after a line's end,
+  `outside_scan` in a row below the image, or `bad_timing`.
+- An accumulator starts dark. It refuses a flagged frame and stays unchanged. It adds the counts,
+  delays and brightness of any other frame of its size, and keeps each average true to its totals.
 
-**Only tested,** against a plain model and a simulated mirror: getting each marker, time, delay and
-clock slip from the records to those rules, each pixel's share of the time, brightness and averages,
-which discard reason applies, which frame a line goes to, that any lost marker flags its frame, that
-buffer boundaries change nothing, and the C++ code.
+**Where the proofs stop.** They're about the records that arrived, and about calls that return.
+- A loss that leaves no trace isn't seen. If exactly 16 frames' markers are lost between two lines,
+  or a multiple, the top of one frame and the bottom of another make an unflagged frame. A lost
+  overflow record that makes no tick go back leaves later times too early.
+- They take a resonant mirror's shares as given, and say nothing of a line's brightness.
+- They don't say where one flagged frame ends and the next begins, or that a flagged frame with no
+  lines is returned at all.
+
+**Only tested:** a resonant mirror's shares, a line's brightness, how flagged frames are cut, a
+frame's start time, the discard reason at either end of a stream, that each reason reaches its own
+field of the tally, that buffer boundaries change nothing, and the C++ code. A plain model checks all
+but the last, on scans that lose, repeat and stray markers, lose overflow records and whole frames,
+restart, wrap the frame counter, run below the image and go on after `finish`. The C++ tests use a
+simulated resonant microscope.
 
 **Checked at run time:** the settings, that the mirror's pixel boundaries and the rebuilt times are
 in order, a few indexes, and that no count or time outgrows 64 bits, which takes more than 10^14
