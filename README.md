@@ -102,9 +102,9 @@ returned frames. history.stet says what the claims take the records to mean.
 **Only tested:** a resonant mirror's shares, a line's brightness, how flagged frames are cut, a
 frame's start time, the discard reason at either end of a stream, that each reason reaches its own
 field of the tally, that buffer boundaries change nothing, and the C++ code. A plain model checks all
-but the last, on scans that lose, repeat and stray markers, lose overflow records and whole frames,
-restart, wrap the frame counter, run below the image and go on after `finish`. The C++ tests use a
-simulated resonant microscope.
+but the last, on scans that lose or repeat markers, send stray ones, lose overflow records and whole
+frames, restart, wrap the frame counter, run below the image and go on after `finish`. The C++ tests
+use a simulated resonant microscope.
 
 **Checked at run time:** the settings, that the mirror's pixel boundaries and the rebuilt times are
 in order, a few indexes, and that no count or time outgrows 64 bits, which takes more than 10^14
