@@ -98,6 +98,25 @@ test "every slip of the clock is counted, before and after a finish" {
   expect builder.tally().clock_slips == 3
 }
 
+test "the top of one pass and the bottom of a later one aren't joined, though the counters agree" {
+  // A line and a turnaround take 20 ticks each. The markers are lost for 16 frames, or for the top
+  // row of a scan that's restarted.
+  resumes = 40 + each(16 * 80, 40)
+  var builder = Builder(Scan { ..two_by_two, max_line_ticks: 30 })
+  frames = builder.push([
+    line_start(0, 0, 0),
+    photon(1),
+    line_end(20, 0, 0),
+    photon(41),
+    line_start(resumes, 0, 1),
+    photon(resumes + 1),
+    line_end(resumes + 20, 0, 1),
+  ])
+
+  expect frames.map(half => (half.is_flagged(), counts(half)))
+    == [(true, [[1, 0]]), (true, [[0, 1]])]
+}
+
 test "a start from before a finish doesn't pair with an end from after it" {
   var builder = Builder(two_by_two)
   _ = builder.push([line_start(0, 0, 0), photon(1)])
