@@ -5,6 +5,7 @@ const one_row = Scan {
   is_bidirectional: false,
   min_line_ticks: 10,
   max_line_ticks: 20,
+  max_turnaround_ticks: 20,
 }
 
 const start = Marker { edge: :start, frame: 0, row: 0 }

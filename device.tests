@@ -20,4 +20,5 @@ pub const two_by_two = Scan {
   is_bidirectional: true,
   min_line_ticks: 10,
   max_line_ticks: 40_000,
+  max_turnaround_ticks: 40_000,
 }

@@ -5,8 +5,9 @@ import ./scan { Scan }
 
 pub spec data Photon { time: Int, delay: Int }
 
-// A marker that arrived, and whether it ended a line that's fit to be drawn.
-pub spec data SeenMarker { marker: Marker, time: Int, ends_line: Bool }
+// A marker that arrived, whether it ended a line that's fit to be drawn, and whether it came too
+// late to belong to the same pass as the one before.
+pub spec data SeenMarker { marker: Marker, time: Int, ends_line: Bool, is_late: Bool = false }
 
 // What the records have said so far. Its lists go back to the last `finish`.
 pub spec data History {
@@ -57,7 +58,8 @@ pub spec fn History.with_photon(self, delay: Int) -> History {
 }
 
 pub spec fn History.with_marker(self, marker: Marker) -> History {
-  seen = SeenMarker { marker, time: @now(), ends_line: @would_end_line(marker) }
+  (ends_line, is_late) = (@would_end_line(marker), @would_be_late(marker))
+  seen = SeenMarker { marker, time: @now(), ends_line, is_late }
   History { ..self, markers: @markers + [seen], has_slipped: false }
 }
 
@@ -69,6 +71,16 @@ pub spec fn History.would_end_line(self, marker: Marker) -> Bool {
     and marker.row < @scan.height
     and @scan.min_line_ticks <= @now() - last.time <= @scan.max_line_ticks
     and not @has_slipped
+}
+
+// A row of the image has to start soon after the one above it ends.
+pub spec fn History.would_be_late(self, marker: Marker) -> Bool {
+  @markers.last() is some(last)
+    and last.marker.edge == :end
+    and marker.edge == :start
+    and marker.frame == last.marker.frame
+    and marker.row == last.marker.row + 1 < @scan.height
+    and @now() - last.time > @scan.max_turnaround_ticks
 }
 
 pub spec fn count_between(photons: [Photon], from: Int, until: Int) -> Int {
@@ -85,7 +97,8 @@ pub proof fn none_come_later(photons: [Photon], from: Int, until: Int) {
 }
 
 // Whether the last `count` markers are the first ones of one frame: each row's start and then its
-// end, from the top, with one counter and nothing in between, and every line fit to be drawn.
+// end, from the top, with one counter and nothing in between, none late, and every line fit to be
+// drawn.
 pub spec fn ends_intact(markers: [SeenMarker], count: Int) -> Bool {
   first = markers.size - count
   0 <= first < markers.size and every at in first..markers.size {
@@ -93,6 +106,7 @@ pub spec fn ends_intact(markers: [SeenMarker], count: Int) -> Bool {
     seen.marker.frame == markers[first].marker.frame
       and position_of(seen.marker) == at - first
       and seen.ends_line == (seen.marker.edge == :end)
+      and not seen.is_late
   }
 }
 

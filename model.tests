@@ -209,7 +209,8 @@ test "every way to lose markers from three frames flags just the frames that los
 test "a run of lost markers leaves just the untouched frames unflagged" {
   (first, count) = (each(4..8), each(1..=80))
   legs = List.filled_by(96, number => short_leg(is_lost: first <= number < first + count))
-  pictures = check(Scan { ..two_by_two, max_line_ticks: 30 }, play(2, 0, legs), 7)
+  scan = Scan { ..two_by_two, max_line_ticks: 30, max_turnaround_ticks: 30 }
+  pictures = check(scan, play(2, 0, legs), 7)
   unflagged = pictures.filter(each => not each.is_flagged).map(each => each.start_time / 80)
   frames = List.filled_by(24, frame => frame)
   expect unflagged == frames.filter(frame => 4 * frame + 4 <= first or first + count <= 4 * frame)

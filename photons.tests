@@ -102,7 +102,7 @@ test "the top of one pass and the bottom of a later one aren't joined, though th
   // A line and a turnaround take 20 ticks each. The markers are lost for 16 frames, or for the top
   // row of a scan that's restarted.
   resumes = 40 + each(16 * 80, 40)
-  var builder = Builder(Scan { ..two_by_two, max_line_ticks: 30 })
+  var builder = Builder(Scan { ..two_by_two, max_line_ticks: 30, max_turnaround_ticks: 30 })
   frames = builder.push([
     line_start(0, 0, 0),
     photon(1),

@@ -8,6 +8,9 @@ pub type Side = Int where 1 <= it <= max_rows
 // and keeps the arithmetic of placing photons exact.
 pub type LineTicks = Int where 1 <= it <= 1 << 32
 
+// The time from a line's end marker to the next line's start marker.
+pub type TurnaroundTicks = Int where it >= 1
+
 // The part of the mirror's whole swing, by distance, that lies between a line's two markers.
 pub type Fill = F64 where 0.01 <= it < 1.0
 
@@ -24,6 +27,9 @@ pub data Scan {
   min_line_ticks: LineTicks,
   // A line that takes more time than this is discarded, so no photon is stored for longer.
   max_line_ticks: LineTicks,
+  // A longer turnaround between two rows of the image ends the frame, which is flagged, since lost
+  // markers could have hidden the beginning of another pass in it.
+  max_turnaround_ticks: TurnaroundTicks,
 } where min_line_ticks <= max_line_ticks
 
 pub fn Scan.is_backward(self, row: Row) -> Bool { @is_bidirectional and row % 2 == 1 }

@@ -7,6 +7,7 @@ const three_rows = Scan {
   is_bidirectional: true,
   min_line_ticks: 30,
   max_line_ticks: 50,
+  max_turnaround_ticks: 45,
 }
 
 fn start(frame: FrameCounter, row: Row) -> Marker { Marker { edge: :start, frame, row } }

@@ -42,6 +42,7 @@ class Microscope {
         .is_bidirectional = true,
         .min_line_ticks = 3700,
         .max_line_ticks = 3900,
+        .max_turnaround_ticks = 1300,
     };
   }
 

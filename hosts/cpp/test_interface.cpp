@@ -15,6 +15,7 @@ static const photons::Scan two_by_two = {
     .is_bidirectional = true,
     .min_line_ticks = 10,
     .max_line_ticks = 100,
+    .max_turnaround_ticks = 20,
 };
 
 static const std::vector<uint32_t> one_frame = {
@@ -66,13 +67,14 @@ static void a_flagged_frame_is_not_accumulated() {
 }
 
 static void bad_settings_throw() {
-  std::vector<photons::Scan> scans(6, two_by_two);
+  std::vector<photons::Scan> scans(7, two_by_two);
   scans[0].width = 0;
   scans[1].height = 4097;
   scans[2].motion = photons::sine(1.0);
   scans[3].motion = photons::sine(std::nan(""));
   scans[4].min_line_ticks = 101;
   scans[5].motion.kind = 9;
+  scans[6].max_turnaround_ticks = 0;
   for (const auto &scan : scans) EXPECT(throws([&] { photons::Builder builder(scan); }));
   EXPECT(throws([] { photons::Accumulator sum(-1, 2); }));
 }

@@ -30,6 +30,7 @@ static photons::Scan largest_scan() {
       .is_bidirectional = true,
       .min_line_ticks = 1,
       .max_line_ticks = int64_t{1} << 32,
+      .max_turnaround_ticks = INT64_MAX,
   };
 }
 
