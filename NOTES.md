@@ -7,8 +7,9 @@
   behind the mirror. Everything from a line's end to the next line's start is turnaround.
 - **Is brightness the raw count?** A resonant mirror lingers at the edges, so raw counts are higher
   there. Each pixel gives both the exact count and a brightness that's corrected for that.
-- **Can a scanner lose exactly 16 frames' markers in a row?** We assume not. Between two lines, that
-  loss can't be seen, so it breaks rule 3. A wider counter or a limit on the turnaround would show it.
+- **Can the device lose all of its records for a while, overflows too?** We assume not. If it
+  resumed at the same place exactly 16 frames later, the gap could pass for a turnaround and break
+  rule 3. Only a wider counter, or an overrun record from the device, would always show it.
 - **Should a stray marker from below the image flag a frame that's otherwise whole?** We flag it,
   since the same records come from a scan that lost its bottom rows, restarted and lost its top ones.
 
@@ -29,10 +30,13 @@
   and the line that it fell in is discarded. In a turnaround it costs no line. With few photons, a
   loss may show only as a line that's 16,384 ticks too short, which `min_line_ticks` has to catch.
 - A frame is also flagged if a line had bad timing, or the stream began or ended partway through it.
-- A marker that repeats or goes back begins a new frame, as does a change of the frame counter.
+- A marker that repeats or goes back begins a new frame, as does a change of the frame counter, or a
+  row that starts more than `max_turnaround_ticks` after the one above it ended. So a scan that's
+  paused partway through a frame gives two flagged ones.
 - A frame that lost all of its markers isn't returned. The next frame's counter shows the gap.
 - The frame counter wraps at 16. So a loss of exactly 16 frames' markers in a row, or a multiple,
-  can't be seen between lines. Inside a line, `max_line_ticks` catches it.
+  shows only as a line or a turnaround that's too long. Between frames it isn't seen, and its photons
+  count as `turnaround`.
 - A row at or past `height` is outside the scan, and doesn't flag a frame that's already whole. Its
   marker ends a frame that isn't, which is then flagged.
 - Records may follow `finish`, but no line or frame reaches across it. The clock and the tally carry

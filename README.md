@@ -26,6 +26,7 @@ photons::Builder builder({
     .is_bidirectional = true,       // odd rows run from right to left
     .min_line_ticks = 3400,         // a line outside these times is discarded
     .max_line_ticks = 3700,         // at most 2^32
+    .max_turnaround_ticks = 1700,   // a longer gap between two rows flags the frame
 });
 photons::Accumulator sum(512, 512);
 
@@ -42,6 +43,10 @@ use(builder.finish());
 
 - `sine(fill)` is a resonant mirror. `fill` is the part of its whole swing, by distance, that lies
   between a line's markers: at least 0.01, and less than 1.
+- Set the three time limits close to your scanner's real times. Some losses show only as a time
+  that's wrong: markers that are lost for exactly 16 frames or across a restart, and an overflow
+  record that's lost in the dark. The last is always caught if the line's limits are less than
+  16,384 apart. There's no limit on a pause between frames.
 - A pixel has `count`, `brightness`, `total_delay` and `mean_delay`, which is absent if the count is
   0. Brightness is the count corrected for how many laser pulses the pixel got, so an even sample
   looks even. `sum.row(y)` gives the accumulated pixels.
@@ -55,7 +60,7 @@ use(builder.finish());
 |-|-|
 | `turnaround` | between the end of one line and the start of the next |
 | `missing_marker` | beside a marker that never arrived |
-| `bad_timing` | in a line that was too short or too long, or that lost an overflow record |
+| `bad_timing` | in a line that was too short or too long or lost an overflow record, or in a turnaround that was too long |
 | `outside_scan` | before the first line, after the last, or in a row below the image |
 
 ## The records
@@ -82,19 +87,22 @@ returned frames. history.stet says what the claims take the records to mean.
   line's time, from the right on a backward line. The shares lie between the two markers, so no
   photon comes from a turnaround. With a linear mirror they're equal, to the nearest tick.
 - A frame is flagged exactly when it lacks a row. An unflagged frame is made of every row's two
-  markers, which arrived in order, with one counter and no other marker among them. Each such run of
-  markers whose lines are all drawn gives one unflagged frame, from the `push` that completes it.
+  markers, which arrived in order, with one counter, no other marker among them and no turnaround
+  over your limit. Each such run of markers whose lines are all drawn gives one unflagged frame, from
+  the `push` that completes it.
 - `clock_slips` is the number of times that a tick went back.
 - Between two markers, the reason is `missing_marker` exactly when no scanner with at least your
   number of rows would send one after the other. Otherwise it's `turnaround` after a line's end,
-  `outside_scan` in a row below the image, or `bad_timing`.
+  unless a row of the same image starts too late, `outside_scan` in a row below the image, or else
+  `bad_timing`.
 - An accumulator starts dark. It refuses a flagged frame and stays unchanged. It adds the counts,
   delays and brightness of any other frame of its size, and keeps each average true to its totals.
 
 **Where the proofs stop.** They're about the records that arrived, and about calls that return.
-- A loss that leaves no trace isn't seen. If exactly 16 frames' markers are lost between two lines,
-  or a multiple, the top of one frame and the bottom of another make an unflagged frame. A lost
-  overflow record that makes no tick go back leaves later times too early.
+- A loss that leaves no trace isn't seen. If the markers resume at the same place in a later pass,
+  with the same counter, only your time limits keep the two passes apart. That can fail if they're
+  loose, or if the overflow records were lost too. A lost overflow record that makes no tick go back
+  leaves later times too early, and misplaces its line's photons if `min_line_ticks` lets that by.
 - They take a resonant mirror's shares as given, and say nothing of a line's brightness.
 - They don't say where one flagged frame ends and the next begins, or that a flagged frame with no
   lines is returned at all.
@@ -103,8 +111,9 @@ returned frames. history.stet says what the claims take the records to mean.
 frame's start time, the discard reason at either end of a stream, that each reason reaches its own
 field of the tally, that buffer boundaries change nothing, and the C++ code. A plain model checks all
 but the last, on scans that lose or repeat markers, send stray ones, lose overflow records and whole
-frames, restart, wrap the frame counter, run below the image and go on after `finish`. The C++ tests
-use a simulated resonant microscope.
+frames, restart, wrap the frame counter, run below the image and go on after `finish`. Another test
+checks the flags against what a scanner really did, through outages and restarts of any length. The
+C++ tests use a simulated resonant microscope.
 
 **Checked at run time:** the settings, that the mirror's pixel boundaries and the rebuilt times are
 in order, a few indexes, and that no count or time outgrows 64 bits, which takes more than 10^14

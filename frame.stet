@@ -123,15 +123,17 @@ pub spec fn Framer.lines(self) -> [Line] {
 
 pub spec fn lines_in(frames: [Frame]) -> [Line] { frames.flat_map(frame => frame.whole_lines()) }
 
-// Takes the next marker, with the line that it ends if that's whole. Adds any frames that are over
-// to `finished`.
+// Takes the next marker, with the line that it ends if that's whole. It's late if it ends a
+// turnaround that was too long. Adds any frames that are over to `finished`.
 pub fn Framer.mark(
   edit self,
   marker: Marker,
   time: Time,
+  is_late: Bool,
   take whole: Line?,
   edit finished: List<Frame>,
 ) {
+  proved require if is_late { marker.edge == :start and marker.row > 0 }
   proved require if whole is some(line) {
     marker.edge == :end and line.row == marker.row < @height and line.pixels.size == @width
   }
@@ -156,7 +158,7 @@ pub fn Framer.mark(
     old (lines_in(finished) + @lines()) + if (old whole) is some(line) { [line] } else { [] },
   )
 
-  spec seen = SeenMarker { marker, time, ends_line: (old whole) is not none }
+  spec seen = SeenMarker { marker, time, ends_line: (old whole) is not none, is_late }
 
   claim @markers == old @markers + [seen]
 
@@ -170,9 +172,9 @@ pub fn Framer.mark(
     identical(unflagged(finished), old unflagged(finished))
   }
 
-  // Once the scanner has left the image, any later row belongs to another pass.
+  // Once the scanner has left the image, any later row belongs to another pass. A late row may too.
   is_below = marker.row >= @height
-  if @open is some(frame) and (is_below or not frame.continues_with(marker)) {
+  if @open is some(frame) and (is_below or is_late or not frame.continues_with(marker)) {
     close(edit @open, edit finished)
   }
 

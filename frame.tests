@@ -8,8 +8,8 @@ fn frames_of(rows: [(FrameCounter, Row)]) -> List<Frame> {
     time = 100 * index
     line = Line { row, start_time: time, end_time: time + 50, pixels: [Pixel(0, 0.0, 0)] }
     whole = if row < 2 { some(line) } else { none }
-    framer.mark(Marker { edge: :start, frame, row }, time, none, edit finished)
-    framer.mark(Marker { edge: :end, frame, row }, time + 50, whole, edit finished)
+    framer.mark(Marker { edge: :start, frame, row }, time, is_late: false, none, edit finished)
+    framer.mark(Marker { edge: :end, frame, row }, time + 50, is_late: false, whole, edit finished)
   }
 
   finished

@@ -7,7 +7,7 @@ pub spec data Photon { time: Int, delay: Int }
 
 // A marker that arrived, whether it ended a line that's fit to be drawn, and whether it came too
 // late to belong to the same pass as the one before.
-pub spec data SeenMarker { marker: Marker, time: Int, ends_line: Bool, is_late: Bool = false }
+pub spec data SeenMarker { marker: Marker, time: Int, ends_line: Bool, is_late: Bool }
 
 // What the records have said so far. Its lists go back to the last `finish`.
 pub spec data History {

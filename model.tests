@@ -90,13 +90,21 @@ fn is_good_line(scan: Scan, start: Arrival, end: Arrival) -> Bool {
     and scan.min_line_ticks <= end.time - start.time <= scan.max_line_ticks
 }
 
-// Cuts the markers wherever the counter changes or the scanner doesn't move on.
-fn passes(markers: [Arrival]) -> List<List<Arrival>> {
+fn is_long_turnaround(scan: Scan, end: Arrival, start: Arrival) -> Bool {
+  end.place % 2 == 1
+    and end.place < 2 * scan.height - 1
+    and is_next(scan, end, start)
+    and start.time - end.time > scan.max_turnaround_ticks
+}
+
+// Cuts the markers wherever the counter changes, or the scanner doesn't move on or is slow to.
+fn passes(scan: Scan, markers: [Arrival]) -> List<List<Arrival>> {
   var passes = List<List<Arrival>>()
   for at, marker in markers {
     if at == 0
         or marker.counter != markers[at - 1].counter
-        or marker.place <= markers[at - 1].place {
+        or marker.place <= markers[at - 1].place
+        or is_long_turnaround(scan, markers[at - 1], marker) {
       passes.push([])
     }
 
@@ -107,7 +115,7 @@ fn passes(markers: [Arrival]) -> List<List<Arrival>> {
 }
 
 fn expected_pictures(scan: Scan, session: Session) -> List<Picture> {
-  passes(session.markers).filter_map(pass => {
+  passes(scan, session.markers).filter_map(pass => {
     markers = pass.filter(marker => marker.place / 2 < scan.height)
     first = try markers.first()
     var lines = List<Line>()
@@ -134,7 +142,9 @@ fn expected_tally(scan: Scan, truth: Truth) -> Tally {
         (none, some(next)) if next.place % 2 == 0 => tally.discarded.outside_scan += 1
         (some(last), none) if last.place % 2 == 1 => tally.discarded.outside_scan += 1
         (some(last), some(next)) if is_next(scan, last, next) => {
-          if last.place % 2 == 1 {
+          if is_long_turnaround(scan, last, next) {
+            tally.discarded.bad_timing += 1
+          } else if last.place % 2 == 1 {
             tally.discarded.turnaround += 1
           } else if last.place / 2 >= scan.height {
             tally.discarded.outside_scan += 1
@@ -187,6 +197,7 @@ test "any scan matches the model" (setup: Setup, legs: Legs, buffer_size: Few) {
     truth = play(height + rows_below, first_counter, version)
     _ = check(scan, truth, buffer_size)
     _ = check(Scan { ..scan, is_bidirectional: false }, truth, buffer_size)
+    _ = check(Scan { ..scan, max_turnaround_ticks: 10_000 }, truth, buffer_size)
   }
 }
 

@@ -85,14 +85,18 @@ export fn Builder.push(edit self, records: [u32]) -> List<Frame> {
       intact_frames(@history.markers, @framer.height, earlier),
     )
 
+    spec before = @history
     match decode(word) {
       :photon(tick, delay) => {
         proof lines_stay_true(lines_in(finished), @history.at_tick(tick), delay, @backlog.mirror)
         @add_photon(tick, delay)
+        prove are_true(lines_in(finished), @history, @backlog.mirror)
       }
       :marker(tick, marker) => @add_marker(tick, marker, edit finished)
       :overflow => @add_overflow()
     }
+
+    prove identical(@history, before.after(word))
   }
 
   finished
@@ -170,12 +174,13 @@ fn Builder.add_marker(edit self, tick: Tick, marker: Marker, edit finished: List
     :drawn(whole, count) => {
       prove @history.would_end_line(marker)
       @counts.placed += count
-      @framer.mark(marker, time, whole, edit finished)
+      @framer.mark(marker, time, is_late: false, whole, edit finished)
     }
     :discarded(reason, count) => {
       prove not @history.would_end_line(marker)
       @counts.discarded.add(reason, count)
-      @framer.mark(marker, time, none, edit finished)
+      is_late = marker.edge == :start and reason == :bad_timing
+      @framer.mark(marker, time, is_late, none, edit finished)
     }
   }
 

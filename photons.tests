@@ -115,6 +115,7 @@ test "the top of one pass and the bottom of a later one aren't joined, though th
 
   expect frames.map(half => (half.is_flagged(), counts(half)))
     == [(true, [[1, 0]]), (true, [[0, 1]])]
+  expect builder.tally() == Tally { received: 3, placed: 2, discarded: Discards { bad_timing: 1 } }
 }
 
 test "a start from before a finish doesn't pair with an end from after it" {

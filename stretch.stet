@@ -37,8 +37,10 @@ pub fn judge(scan: Scan, from: TimedMarker?, to: TimedMarker, has_slipped: Bool)
   // many rows it sweeps below the image, and none goes unreported.
   claim if from is some(last) {
     is_next = any rows in scan.height..=max_rows { sends_next(rows, last.marker, to.marker) }
+    is_on_time =
+      not 0 < to.marker.row < scan.height or to.time - last.time <= scan.max_turnaround_ticks
     (result == :discard(:missing_marker)) == not is_next
-      and (result == :discard(:turnaround)) == (is_next and last.marker.edge == :end)
+      and (result == :discard(:turnaround)) == (is_next and last.marker.edge == :end and is_on_time)
       and (result == :discard(:outside_scan))
         == (is_next and last.marker.edge == :start and last.marker.row >= scan.height)
   }
@@ -47,10 +49,15 @@ pub fn judge(scan: Scan, from: TimedMarker?, to: TimedMarker, has_slipped: Bool)
   spec fewest = max(scan.height, max(first.marker.row, to.marker.row) + 1)
   prove follows(scan, first.marker, to.marker) == sends_next(fewest, first.marker, to.marker)
   if not follows(scan, first.marker, to.marker) { return :discard(:missing_marker) }
-  if first.marker.edge == :end { return :discard(:turnaround) }
 
   row = to.marker.row
   duration = to.time - first.time
+  if first.marker.edge == :end {
+    // The scanner may rest for as long as it likes outside the image, as it does between frames.
+    is_late = 0 < row < scan.height and duration > scan.max_turnaround_ticks
+    return :discard(if is_late { :bad_timing } else { :turnaround })
+  }
+
   if row >= scan.height { return :discard(:outside_scan) }
   if has_slipped or not scan.min_line_ticks <= duration <= scan.max_line_ticks {
     return :discard(:bad_timing)

@@ -36,6 +36,13 @@ test "it turns around after a row below the image too" {
   expect between(end(0, each(3, 4095)), start(1, 0)) == :discard(:turnaround)
 }
 
+test "a turnaround has a time limit between two rows of the image, and nowhere else" {
+  row = each(0, 1)
+  expect between(end(0, row), start(0, row + 1), each(0, 45)) == :discard(:turnaround)
+  expect between(end(0, row), start(0, row + 1), 46) == :discard(:bad_timing)
+  expect between(end(0, 2), each(start(1, 0), start(0, 3)), 1 << 40) == :discard(:turnaround)
+}
+
 test "any other pair of markers has lost one in between" {
   (from, to) = each(
     (start(0, 0), start(0, 1)),

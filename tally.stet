@@ -6,7 +6,8 @@ pub data Discards {
   turnaround: Int = 0,
   // A marker on one side of them was lost, so there's no telling where the laser was.
   missing_marker: Int = 0,
-  // Their line was too short or too long, or lost an overflow record.
+  // Their line was too short or too long, or lost an overflow record, or their turnaround was too
+  // long.
   bad_timing: Int = 0,
   // They came before the first line, after the last one, or in a row below the image.
   outside_scan: Int = 0,
