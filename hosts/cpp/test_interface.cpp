@@ -50,6 +50,17 @@ static void a_frame_outlives_its_builder() {
   EXPECT(bottom[0].count == 0 && bottom[1].count == 1);
 }
 
+static void a_frame_can_be_kept_for_later() {
+  photons::Builder builder(two_by_two);
+  std::vector<photons::Frame> kept;
+  for (int i = 0; i < 3; i++) {
+    for (const auto &frame : builder.push(one_frame)) kept.push_back(frame);
+  }
+
+  EXPECT(kept.size() == 3);
+  for (int i = 0; i < 3; i++) EXPECT(photons::lines(kept[i])[0].start_time == 16394 + 16384 * i);
+}
+
 static void a_flagged_frame_is_not_accumulated() {
   photons::Builder builder(two_by_two);
   photons::Accumulator sum(2, 2);
@@ -89,6 +100,7 @@ static void an_accumulator_survives_a_misuse() {
 
 int main() {
   a_frame_outlives_its_builder();
+  a_frame_can_be_kept_for_later();
   a_flagged_frame_is_not_accumulated();
   bad_settings_throw();
   an_accumulator_survives_a_misuse();
