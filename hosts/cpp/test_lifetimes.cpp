@@ -1,0 +1,106 @@
+// Copies, moves and drops what the library returns, in random orders. Whatever is still held has to
+// read as it first did, and the library's memory has to be freed once nothing is.
+#include <cstring>
+#include <map>
+#include <random>
+#include <vector>
+
+#include "expect.hpp"
+#include "photons.hpp"
+#include "records.hpp"
+
+using namespace records;
+
+// The size of each block that the library holds. A block that it frees is wiped and never used
+// again, so that a stale pointer always shows.
+static std::map<void *, size_t> blocks;
+
+static void *allocate(size_t size) {
+  void *block = std::calloc(1, size);
+  blocks[block] = size;
+  return block;
+}
+
+static void release(void *block) {
+  if (!block) return;
+  EXPECT(blocks.contains(block));
+  std::memset(block, 0, blocks[block]);
+  blocks.erase(block);
+}
+
+static void *resize(void *block, size_t size) {
+  void *resized = allocate(size);
+  if (block) std::memcpy(resized, block, std::min(size, blocks.at(block)));
+  release(block);
+  return resized;
+}
+
+static const photons::Scan one_pixel = {
+    .width = 1,
+    .height = 1,
+    .motion = photons::linear(),
+    .is_bidirectional = false,
+    .min_line_ticks = 10,
+    .max_line_ticks = 10,
+    .max_turnaround_ticks = 10,
+};
+
+// Returns two frames, each with one photon that has this delay.
+static photons::Frames scan(uint16_t delay) {
+  std::vector<uint32_t> buffer = {
+      line_start(10, 0, 0), photon(11, delay), line_end(20, 0, 0),
+      line_start(30, 1, 0), photon(31, delay), line_end(40, 1, 0),
+  };
+  return photons::Builder(one_pixel).push(buffer);
+}
+
+static bool shows(const photons::Line &line, int delay) {
+  return line.end_time == line.start_time + 10 && photons::pixels(line)[0].total_delay == delay;
+}
+
+static bool shows(const photons::Frame &frame, int delay) {
+  photons::Accumulator sum(1, 1);
+  return shows(photons::lines(frame)[0], delay) && sum.add(frame) &&
+         sum.row(0)[0].total_delay == delay;
+}
+
+// Values that a program has kept, each with the delay that it has to show.
+template <typename T>
+using Kept = std::vector<std::pair<T, int>>;
+
+static std::mt19937 random_number(1);
+
+// Keeps a new value, or else copies, overwrites or drops an old one.
+template <typename T>
+static void take_step(Kept<T> &kept, const T &fresh, int delay) {
+  auto pick = [&] { return kept.begin() + random_number() % kept.size(); };
+  switch (kept.empty() ? 0 : random_number() % 4) {
+    case 0: kept.emplace_back(fresh, delay); break;
+    case 1: kept.push_back(*pick()); break;
+    case 2: *pick() = *pick(); break;
+    case 3: kept.erase(pick()); break;
+  }
+}
+
+static void what_is_kept_stays_the_same() {
+  Kept<photons::Frame> frames;
+  Kept<photons::Line> lines;
+  for (int delay = 1; delay <= 30; delay++) {
+    for (const auto &frame : scan(delay)) {
+      take_step(frames, frame, delay);
+      take_step(lines, photons::lines(frame)[0], delay);
+    }
+
+    for (const auto &[frame, its_delay] : frames) EXPECT(shows(frame, its_delay));
+    for (const auto &[line, its_delay] : lines) EXPECT(shows(line, its_delay));
+  }
+}
+
+int main() {
+  static const photons_Allocator allocator = {allocate, allocate, resize, release};
+  photons_use_allocator(&allocator);
+  for (int run = 0; run < 100; run++) {
+    what_is_kept_stays_the_same();
+    EXPECT(blocks.empty());
+  }
+}
