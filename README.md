@@ -52,6 +52,9 @@ use(builder.finish());
   looks even. `sum.row(y)` gives the accumulated pixels.
 - A frame is returned when its last line ends. If it lacks a row, `photons::is_flagged(frame)` is
   true, and it has only the lines that arrived whole.
+- You can copy a frame or a line, and keep it for as long as you like. It holds on to the memory of
+  all the frames that the same call returned. `lines`, `pixels` and `row` return spans, which are
+  views of the object that they came from.
 - A bad setting throws `photons::Error`. Use each object from one thread at a time.
 
 `builder.tally()` counts each photon as `placed`, as `waiting` for the next marker, or as discarded:

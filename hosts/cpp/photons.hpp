@@ -6,6 +6,7 @@
 #include <memory>
 #include <span>
 #include <stdexcept>
+#include <vector>
 
 // The C types are hidden otherwise, and GCC warns about each class that holds one.
 #ifndef STET_HIDES_NOTHING
@@ -17,9 +18,7 @@ namespace photons {
 
 using Scan = photons_Scan;
 using Pixel = photons_Pixel;
-using Line = photons_Line;
 using Tally = photons_Tally;
-using Frame = photons_Frame;
 
 // A setting was out of range, memory ran out, or the library met a bug of its own.
 struct Error : std::runtime_error {
@@ -29,23 +28,16 @@ struct Error : std::runtime_error {
 inline photons_Motion linear() { return {.kind = photons_Motion_linear, .sine = 0}; }
 inline photons_Motion sine(double fill) { return {.kind = photons_Motion_sine, .sine = fill}; }
 
-inline bool is_flagged(const Frame &frame) { return photons_Frame_is_flagged(&frame); }
-inline int64_t scanner_counter(const Frame &frame) { return photons_Frame_scanner_counter(&frame); }
-inline int64_t start_time(const Frame &frame) { return photons_Frame_first_marker_time(&frame); }
-
-inline std::span<const Line> lines(const Frame &frame) {
-  photons_LineSlice slice = photons_Frame_whole_lines(&frame);
-  return {slice.data, slice.size};
-}
-
-inline std::span<const Pixel> pixels(const Line &line) {
-  return {line.pixels.data, line.pixels.size};
-}
-
 namespace detail {
 
 inline void check(photons_TryStatus status) {
   if (status != photons_RETURNED) throw Error(photons_stopped());
+}
+
+template <typename T>
+const T *usable(const T *value) {
+  if (!value) throw Error("this object was moved, or lost in an earlier error");
+  return value;
 }
 
 // Owns a value that the library made.
@@ -59,10 +51,7 @@ class Owned {
     value_.reset(made.release());
   }
 
-  const T *get() const {
-    if (!value_) throw Error("this object was moved, or lost in an earlier error");
-    return value_.get();
-  }
+  const T *get() const { return usable(value_.get()); }
 
   // A call that stops may leave the value half edited, so it can't be used or freed after that.
   template <typename Call>
@@ -89,20 +78,63 @@ inline void drop(photons_Accumulator *value) { photons_drop_Accumulator(value); 
 
 }  // namespace detail
 
-// The frames that one call finished. They, and their lines and pixels, live as long as this does.
-class Frames {
+// One row of a frame. Its times count laser pulses since the device's clock started.
+class Line {
  public:
-  const Frame *begin() const { return list_.get()->data; }
-  const Frame *end() const { return begin() + size(); }
-  size_t size() const { return list_.get()->size; }
+  int64_t row, start_time, end_time;
+
+ private:
+  friend class Frame;
+  friend std::span<const Pixel> pixels(const Line &);
+
+  explicit Line(std::shared_ptr<const photons_Line> line)
+      : row(line->row), start_time(line->start_time), end_time(line->end_time), line_(line) {}
+
+  std::shared_ptr<const photons_Line> line_;
+};
+
+// One pass over the sample. A Frame or a Line can be copied and kept. Those from one call share
+// their memory, which is freed with the last of them.
+class Frame {
+ public:
+  const photons_Frame *c_frame() const { return detail::usable(frame_.get()); }
 
  private:
   friend class Builder;
-  template <typename Call>
-  explicit Frames(Call make) : list_(make) {}
+  friend std::span<const Line> lines(const Frame &);
 
-  detail::Owned<photons_FrameList, detail::drop> list_;
+  explicit Frame(std::shared_ptr<const photons_Frame> frame) : frame_(frame) {
+    photons_LineSlice whole = photons_Frame_whole_lines(c_frame());
+    lines_.reserve(whole.size);
+    for (const auto &line : std::span(whole.data, whole.size)) {
+      lines_.push_back(Line({frame, &line}));
+    }
+  }
+
+  std::shared_ptr<const photons_Frame> frame_;
+  std::vector<Line> lines_;
 };
+
+using Frames = std::vector<Frame>;
+
+inline bool is_flagged(const Frame &frame) { return photons_Frame_is_flagged(frame.c_frame()); }
+
+inline int64_t scanner_counter(const Frame &frame) {
+  return photons_Frame_scanner_counter(frame.c_frame());
+}
+
+inline int64_t start_time(const Frame &frame) {
+  return photons_Frame_first_marker_time(frame.c_frame());
+}
+
+// The lines that arrived whole, from top to bottom. The span is valid for as long as the frame is.
+inline std::span<const Line> lines(const Frame &frame) { return frame.lines_; }
+
+// The pixels, from left to right. The span is valid for as long as the line is.
+inline std::span<const Pixel> pixels(const Line &line) {
+  const photons_PixelList &list = detail::usable(line.line_.get())->pixels;
+  return {list.data, list.size};
+}
 
 class Builder {
  public:
@@ -110,7 +142,7 @@ class Builder {
       : builder_([&](auto *made) { return photons_try_Builder_new(nullptr, &scan, made); }) {}
 
   [[nodiscard]] Frames push(std::span<const uint32_t> records) {
-    return Frames([&](auto *frames) {
+    return frames_from([&](auto *frames) {
       return builder_.edit([&](auto *self) {
         return photons_try_Builder_push(nullptr, self, {records.data(), records.size()}, frames);
       });
@@ -118,7 +150,7 @@ class Builder {
   }
 
   [[nodiscard]] Frames finish() {
-    return Frames([&](auto *frames) {
+    return frames_from([&](auto *frames) {
       return builder_.edit(
           [&](auto *self) { return photons_try_Builder_finish(nullptr, self, frames); });
     });
@@ -127,6 +159,16 @@ class Builder {
   Tally tally() const { return photons_Builder_tally(builder_.get()); }
 
  private:
+  template <typename Call>
+  static Frames frames_from(Call make) {
+    auto list = std::make_shared<detail::Owned<photons_FrameList, detail::drop>>(make);
+    Frames frames;
+    for (const auto &frame : std::span(list->get()->data, list->get()->size)) {
+      frames.push_back(Frame({list, &frame}));
+    }
+    return frames;
+  }
+
   detail::Owned<photons_Builder, detail::drop> builder_;
 };
 
@@ -140,8 +182,9 @@ class Accumulator {
   // Returns false, and adds nothing, if the frame is flagged.
   bool add(const Frame &frame) {
     photons_NothingOrRefusal result;
-    detail::check(sum_.edit(
-        [&](auto *self) { return photons_try_Accumulator_add(nullptr, self, &frame, &result); }));
+    detail::check(sum_.edit([&](auto *self) {
+      return photons_try_Accumulator_add(nullptr, self, frame.c_frame(), &result);
+    }));
 
     if (result.kind == photons_NothingOrRefusal_ok) return true;
     if (result.failed == photons_Refusal_flagged) return false;

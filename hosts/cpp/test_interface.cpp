@@ -61,6 +61,14 @@ static void a_frame_can_be_kept_for_later() {
   for (int i = 0; i < 3; i++) EXPECT(photons::lines(kept[i])[0].start_time == 16394 + 16384 * i);
 }
 
+static void a_frame_that_was_moved_away_throws() {
+  photons::Frames frames = photons::Builder(two_by_two).push(one_frame);
+  photons::Frame moved = std::move(frames[0]);
+  photons::Accumulator sum(2, 2);
+  EXPECT(throws([&] { photons::is_flagged(frames[0]); }) && throws([&] { sum.add(frames[0]); }));
+  EXPECT(sum.add(moved) && sum.frame_count() == 1);
+}
+
 static void a_flagged_frame_is_not_accumulated() {
   photons::Builder builder(two_by_two);
   photons::Accumulator sum(2, 2);
@@ -101,6 +109,7 @@ static void an_accumulator_survives_a_misuse() {
 int main() {
   a_frame_outlives_its_builder();
   a_frame_can_be_kept_for_later();
+  a_frame_that_was_moved_away_throws();
   a_flagged_frame_is_not_accumulated();
   bad_settings_throw();
   an_accumulator_survives_a_misuse();
