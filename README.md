@@ -85,7 +85,8 @@ returned frames. history.stet says what the claims take the records to mean.
   `finish`, none is waiting, and the pixels of the returned frames hold all that were placed.
 - A line is drawn exactly when a start marker is followed by the end marker of the same row and frame
   counter, in a row of the image, with a time inside your limits, and with no slip of the clock or
-  `finish` between them. It has those markers' times, and its frame has their counter.
+  `finish` between them. It's returned once, with those markers' times, in a frame that has their
+  counter.
 - Each pixel of a line has the count, total delay and average of just the photons in its share of the
   line's time, from the right on a backward line. The shares lie between the two markers, so no
   photon comes from a turnaround. With a linear mirror they're equal, to the nearest tick.

@@ -120,6 +120,11 @@ pub spec fn intact_frames(markers: [SeenMarker], height: Int, skip: Int) -> List
   earlier + [markers[markers.size - 2 * height..]]
 }
 
+// Returns the time of each marker that ended a line that's fit to be drawn.
+pub spec fn line_ends(markers: [SeenMarker]) -> [Int] {
+  markers.flat_map(seen => if seen.ends_line { [seen.time] } else { [] })
+}
+
 pub spec fn position_of(marker: Marker) -> Int {
   2 * marker.row + if marker.edge == :end { 1 } else { 0 }
 }

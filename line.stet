@@ -43,6 +43,8 @@ pub spec fn are_true(lines: [Line], history: History, mirror: Mirror) -> Bool {
   }
 }
 
+pub spec fn end_times(lines: [Line]) -> [Int] { lines.map(line => Int(line.end_time)) }
+
 // Whether the pulses have the totals of the photons, for any span from one time until another.
 pub spec fn sums_up(pulses: [Pulse], photons: [Photon], first: Int, end: Int) -> Bool {
   every from in first..=end {

@@ -2,8 +2,8 @@
 import ./accumulator
 import ./backlog { Backlog }
 import ./frame { Frame, Framer, all_come_from, are_made_of, lines_in, photons_in, unflagged }
-import ./history { History, intact_frames }
-import ./line { are_true, lines_stay_true }
+import ./history { History, intact_frames, line_ends }
+import ./line { are_true, end_times, lines_stay_true }
 import ./record { Marker, Tick, decode, is_photon }
 import ./scan { Scan }
 import ./tally { Tally }
@@ -73,6 +73,10 @@ export fn Builder.push(edit self, records: [u32]) -> List<Frame> {
   spec earlier = old @history.markers.size
   claim are_made_of(unflagged(result), intact_frames(@history.markers, @framer.height, earlier))
 
+  // **Every line, once.** Even a dark line in a flagged frame is returned or still held.
+  claim end_times(lines_in(result) + @framer.lines())
+    == old end_times(@framer.lines()) + line_ends(@history.markers[earlier..])
+
   var finished = List<Frame>()
   for at, word in records {
     invariant identical(@history, (old @history).after_all(records[..at]))
@@ -84,6 +88,8 @@ export fn Builder.push(edit self, records: [u32]) -> List<Frame> {
       unflagged(finished),
       intact_frames(@history.markers, @framer.height, earlier),
     )
+    invariant end_times(lines_in(finished) + @framer.lines())
+      == old end_times(@framer.lines()) + line_ends(@history.markers[earlier..])
 
     spec before = @history
     match decode(word) {
@@ -119,6 +125,9 @@ export fn Builder.finish(edit self) -> List<Frame> {
 
   // **Flagged.** A frame that's still open lacks its last marker.
   claim unflagged(result).is_empty()
+
+  // **Every line, once.**
+  claim identical(lines_in(result), old @framer.lines()) and @framer.lines().is_empty()
 
   (reason, count) = @backlog.end_stream()
   @counts.discarded.add(reason, count)
@@ -161,6 +170,10 @@ fn Builder.add_marker(edit self, tick: Tick, marker: Marker, edit finished: List
   claim if old all_come_from(finished, @history.markers) {
     all_come_from(finished, @history.markers)
   }
+
+  claim end_times(lines_in(finished) + @framer.lines())
+    == old end_times(lines_in(finished) + @framer.lines())
+      + line_ends(@history.markers[old @history.markers.size..])
 
   claim every skip in 0..@history.markers.size {
     if old are_made_of(unflagged(finished), intact_frames(@history.markers, @framer.height, skip)) {
