@@ -7,6 +7,14 @@
   behind the mirror. Everything from a line's end to the next line's start is turnaround.
 - **Is brightness the raw count?** A resonant mirror lingers at the edges, so raw counts are higher
   there. Each pixel gives both the exact count and a brightness that's corrected for that.
+- **Should brightness also be corrected from line to line?** It isn't, so on an even sample a line of
+  3,700 ticks is 9% brighter than one of 3,400. Photons per pulse would fix that, and change the unit.
+- **Does every frame begin with a sweep from left to right?** We assume so. A bidirectional scanner
+  that sweeps an odd number of rows, and doesn't skip a sweep, would have every other frame mirrored
+  and unflagged. A direction bit in the markers would settle it.
+- **Should a line's time limits have to be less than 16,384 ticks apart?** We allow any, for slow
+  scanners. With wider ones, an overflow record that's lost in the dark can misplace a line's photons
+  in an unflagged frame, which breaks rule 5.
 - **Can the device lose all of its records for a while, overflows too?** We assume not. If it
   resumed at the same place exactly 16 frames later, the gap could pass for a turnaround and break
   rule 3. Only a wider counter, or an overrun record from the device, would always show it.
@@ -25,7 +33,8 @@
 ## Other rules
 - A line includes its start marker's tick and not its end marker's, whichever record came first. A
   tick belongs to the pixel that the laser is on halfway through it.
-- A line with fewer ticks than pixels leaves some pixels with no pulse, and they stay dark.
+- A line with fewer ticks than pixels leaves some pixels with no pulse, and they stay dark. With a
+  resonant mirror that can happen in the middle of a line with up to 1.6 ticks for each pixel.
 - A tick that goes back means a lost overflow record. One overflow is added, `clock_slips` goes up,
   and the line that it fell in is discarded. In a turnaround it costs no line. With few photons, a
   loss may show only as a line that's 16,384 ticks too short, which `min_line_ticks` has to catch.

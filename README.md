@@ -48,8 +48,9 @@ use(builder.finish());
   record that's lost in the dark. The last is always caught if the line's limits are less than
   16,384 apart. There's no limit on a pause between frames.
 - A pixel has `count`, `brightness`, `total_delay` and `mean_delay`, which is absent if the count is
-  0. Brightness is the count corrected for how many laser pulses the pixel got, so an even sample
-  looks even. `sum.row(y)` gives the accumulated pixels.
+  0. Brightness is the count corrected for the pixel's share of its line's laser pulses, so an even
+  sample looks even along a line, as long as every pixel gets a pulse. A line that takes longer is
+  brighter. `sum.row(y)` gives the accumulated pixels.
 - A frame is returned when its last line ends. If it lacks a row, `photons::is_flagged(frame)` is
   true, and it has only the lines that arrived whole.
 - You can copy a frame or a line, and keep it for as long as you like. It holds on to the memory of

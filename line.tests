@@ -39,6 +39,19 @@ test "an even sample has no stripes where pixels get only a few pulses" {
   expect pixels.all(pixel => pixel.brightness == 2.5)
 }
 
+test "brightness is corrected along a line, and not for how long the whole line took" {
+  (duration, expected) = each((40, 10.0), (44, 11.0))
+  pulses = List.filled_by(duration, i => Pulse { time: 1000 + i, count: 1, total_delay: 0 })
+  pixels = draw(Mirror(4, :sine(0.9)), Sweep { ..forward, duration }, pulses).pixels
+  expect pixels.all(pixel => pixel.brightness == expected)
+}
+
+test "a resonant mirror can skip a pixel in a line that has more ticks than pixels" {
+  pulses = List.filled_by(40, i => Pulse { time: 1000 + i, count: 1, total_delay: 0 })
+  pixels = draw(Mirror(36, :sine(0.9)), forward, pulses).pixels
+  expect pixels.any(pixel => pixel.brightness == 0.0)
+}
+
 test "a pixel that gets no pulse is dark" {
   pulses = [Pulse { time: 1000, count: 1, total_delay: 0 }]
   pixels = draw(Mirror(2, :linear), Sweep { ..forward, duration: 1 }, pulses).pixels

@@ -89,6 +89,15 @@ test "one that first shows on a start marker costs no line" {
   expect builder.tally().clock_slips == 1
 }
 
+test "one that makes no tick go back is caught by limits that are less than an overflow apart" {
+  // The line really takes a time within its limits. Only two of its three overflows arrive.
+  ticks = each(40_001, 49_152, 56_383)
+  var builder = Builder(Scan { ..two_by_two, min_line_ticks: 40_000, max_line_ticks: 56_383 })
+  _ = builder.push([line_start(9152, 0, 0), overflow, overflow, photon(0)])
+  _ = builder.push([line_end(9152 + ticks - 3 * 16_384, 0, 0)])
+  expect builder.tally() == Tally { received: 1, discarded: Discards { bad_timing: 1 } }
+}
+
 test "every slip of the clock is counted, before and after a finish" {
   var builder = Builder(two_by_two)
   _ = builder.push([photon(9), photon(8), line_start(7, 0, 0)])
