@@ -1,43 +1,47 @@
 # Notes
 
 ## Open questions
-- **Can the scanner number its lines?** SPEC.md has no frame marker, so each line marker carries its
-  row and a frame counter. Without them, a line that lost both markers would shift all later rows.
-- **Do the markers bracket just the imaged part of a sweep?** We assume so, and that they don't lag
-  behind the mirror. Everything from a line's end to the next line's start is turnaround.
-- **Is brightness the raw count?** A resonant mirror lingers at the edges, so raw counts are higher
-  there. Each pixel gives both the exact count and a brightness that's corrected for that.
-- **Should brightness also be corrected from line to line?** It isn't, so on an even sample a line of
-  3,700 ticks is 9% brighter than one of 3,400. Photons per pulse would fix that, and change the unit.
-- **Does every frame begin with a sweep from left to right?** We assume so. A bidirectional scanner
-  that sweeps an odd number of rows, and doesn't skip a sweep, would have every other frame mirrored
-  and unflagged. A direction bit in the markers would settle it.
-- **Should a line's time limits have to be less than 16,384 ticks apart?** We allow any, for slow
-  scanners. With wider ones, an overflow record that's lost in the dark can misplace a line's photons
-  in an unflagged frame, which breaks rule 5.
-- **Can the device lose all of its records for a while, overflows too?** We assume not. If it
-  resumed at the same place exactly 16 frames later, the gap could pass for a turnaround and break
-  rule 3. Only a wider counter, or an overrun record from the device, would always show it.
-- **Should a stray marker from below the image flag a frame that's otherwise whole?** We flag it,
-  since the same records come from a scan that lost its bottom rows, restarted and lost its top ones.
+None.
 
 ## Rules that must always hold
-1. Every photon is counted in exactly one pixel or under one discard reason.
-2. Photons caught while the mirror turns around never enter the image.
-3. A frame with a missing line marker is flagged.
-4. A flagged frame is kept out of accumulated images.
+A marker's *moved time* is its own time plus the scan's lag.
+1. With any lag, every photon is in exactly one pixel, under one discard reason, or waiting.
+2. Photons caught while the mirror turns around never enter the image. A photon enters it only from
+   between its own line's moved start and moved end.
+3. A frame with a missing line marker is flagged. Every line of an unflagged frame was seen to its
+   moved end.
+4. A flagged frame is kept out of accumulated images, and has no effect on a measured lag.
 5. A photon lands in the pixel that the laser was on, whatever the mirror's speed and direction, and
    its delay goes into that pixel's average.
-6. The frames don't depend on how the stream was cut into buffers.
+6. The frames and the tally don't depend on how the stream was cut into buffers.
 
 ## Other rules
-- A line includes its start marker's tick and not its end marker's, whichever record came first. A
-  tick belongs to the pixel that the laser is on halfway through it.
+- Each line marker carries its row and a frame counter, since there's no frame marker.
+- The moved markers bracket just the imaged part of a sweep. Everything from a line's moved end to
+  the next line's moved start is turnaround.
+- Every frame must begin with a sweep from left to right. A two-way scanner that sweeps an odd number
+  of rows, and doesn't skip a sweep, has every other frame mirrored and unflagged.
+- A pixel's count is exact, and its brightness is corrected along its line but not between lines. On
+  an even sample, a line of 3,700 ticks is 9% brighter than one of 3,400.
+- The lag is a whole number of ticks from -100,000 to 100,000, and 0 if it's left out. Lines and
+  frames report their markers' own times, and the three time limits apply to those.
+- A marker takes effect once it has arrived and any record has brought the clock to its moved time.
+  Photons wait for the marker after them to take effect, and a frame for the one that closes it.
+- A marker counts as never having arrived if it hasn't taken effect at `finish`, or if its moved time
+  is before 0 or before the clock's time at the last `finish`. Its record still moves the clock.
+- A line includes the tick of its moved start and not that of its moved end, whichever record came
+  first. A tick belongs to the pixel that the laser is on halfway through it.
 - A line with fewer ticks than pixels leaves some pixels with no pulse, and they stay dark. With a
   resonant mirror that can happen in the middle of a line with up to 1.6 ticks for each pixel.
-- A tick that goes back means a lost overflow record. One overflow is added, `clock_slips` goes up,
-  and the line that it fell in is discarded. In a turnaround it costs no line. With few photons, a
-  loss may show only as a line that's 16,384 ticks too short, which `min_line_ticks` has to catch.
+- A tick that goes back means a lost overflow record. One overflow is added, and `clock_slips` goes
+  up. A line is discarded if the slip is seen between its markers, or if the record that shows it has
+  a time strictly between the earliest and the latest of their own and moved times. So with a long
+  lag, one slip can cost several lines.
+- With few photons, a lost overflow record may show only as a line that's 16,384 ticks too short,
+  which `min_line_ticks` has to catch. A line's limits may be any distance apart, for slow scanners.
+  If that's 16,384 or more, such a loss can misplace photons in an unflagged frame, despite rule 5.
+- The device must not lose all of its records for a while, overflows too. If it resumed at the same
+  place exactly 16 frames later, the gap could pass for a turnaround, despite rule 3.
 - A frame is also flagged if a line had bad timing, or the stream began or ended partway through it.
 - A marker that repeats or goes back begins a new frame, as does a change of the frame counter, or a
   row that starts more than `max_turnaround_ticks` after the one above it ended. So a scan that's
@@ -47,7 +51,12 @@
   shows only as a line or a turnaround that's too long. Between frames it isn't seen, and its photons
   count as `turnaround`.
 - A row at or past `height` is outside the scan, and doesn't flag a frame that's already whole. Its
-  marker ends a frame that isn't, which is then flagged.
+  marker ends a frame that isn't, which is then flagged, even if the marker was a stray one.
 - Records may follow `finish`, but no line or frame reaches across it. The clock and the tally carry
   on, so a device whose clock restarts needs a new Builder.
 - An accumulated pixel's count and brightness are sums, and its average is over all its photons.
+- A measured lag is the one to set, and not a correction: the whole number of ticks at which
+  neighboring rows agree best. It's sought at least a sixteenth of a line's time to either side of
+  the frames' own lag, within the setting's limits. Measuring changes no frame or tally.
+- Frames that are measured together must have been built with the same settings. There's no answer
+  if the scan is one-way or has one row, or if either direction has no photons.
