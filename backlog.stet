@@ -1,4 +1,5 @@
-// Holds the photons since the last marker, until the next one shows where they belong.
+// Holds the photons since the last marker's moved time, until the next marker shows where they
+// belong.
 import ./history { Photon, count_between, delay_between, none_come_later }
 import ./line { Line, Pulse, draw, in_time_order, latest_joins, sums_up }
 import ./mirror { Mirror }
@@ -15,7 +16,8 @@ pub type Backlog {
   pub readonly photon_count: Int = 0,
   pub readonly mirror: Mirror,
   pub readonly last_marker: TimedMarker? = none,
-  pub readonly has_slipped: Bool = false,
+  // The time of the latest record that showed a slip of the clock.
+  pub readonly last_slip: Time? = none,
   // The earlier pulses of this stretch, for as long as it could still be a line.
   pulses: List<Pulse> = [],
   // This is kept apart, since a marker may yet come on the same tick and claim it for the next
@@ -30,7 +32,8 @@ pub type Backlog {
   }
   claim in_time_order(@pulses) and every pulse in @pulses { pulse.time < @latest.time }
   claim if @last_marker is some(last) {
-    last.time <= @latest.time and every pulse in @pulses { last.time <= pulse.time }
+    began = last.time + @scan.lag_ticks
+    began <= @latest.time and every pulse in @pulses { began <= pulse.time }
   }
   claim if could_be_line(@scan, @last_marker, @latest.time) {
     @photon_count == @pulses.sum(pulse => pulse.count) + @latest.count
@@ -40,17 +43,24 @@ pub type Backlog {
   claim @latest.count == count_between(@photons, @latest.time, @latest.time + 1)
   claim @latest.total_delay == delay_between(@photons, @latest.time, @latest.time + 1)
   claim if could_be_line(@scan, @last_marker, @latest.time) and @last_marker is some(last) {
-    sums_up(@pulses, @photons, last.time, @latest.time)
+    sums_up(@pulses, @photons, last.time + @scan.lag_ticks, @latest.time)
   }
 
 pub fn Backlog.new(scan: Scan) -> Backlog {
   claim identical(result.scan, scan) and result.photon_count == 0 and result.photons.is_empty()
-  claim result.last_marker is none and not result.has_slipped
+  claim result.last_marker is none and result.last_slip is none
 
   Backlog { scan, mirror: Mirror(scan.width, scan.motion) }
 }
 
-pub fn Backlog.note_slip(edit self) { @has_slipped = true }
+// Call this after every marker whose moved time the slip's record has reached, and before any
+// other, so that the slip comes before the end of whichever line is judged next.
+pub fn Backlog.note_slip(edit self, time: Time) { @last_slip = time }
+
+// Whether the clock has slipped since the last marker.
+fn Backlog.has_slipped(self) -> Bool {
+  @last_marker is some(last) and @last_slip is some(slip) and slip > last.time
+}
 
 pub fn Backlog.add_photon(edit self, time: Time, delay: u16) {
   claim @photon_count == old @photon_count + 1
@@ -63,7 +73,8 @@ pub fn Backlog.add_photon(edit self, time: Time, delay: u16) {
   @photons = proof_only(@photons + [Photon { time, delay }])
 }
 
-// Ends the stretch at a marker. Photons on the marker's own tick stay for the next stretch.
+// Ends the stretch at the moved time of a marker whose own time is given. No photon may have come
+// later than that, and those on that very tick stay for the next stretch.
 pub fn Backlog.end_stretch(edit self, marker: Marker, time: Time) -> Outcome {
   // **Counted once.**
   claim match result {
@@ -73,25 +84,25 @@ pub fn Backlog.end_stretch(edit self, marker: Marker, time: Time) -> Outcome {
 
   // **No turnaround.** Every good line is drawn, and reaches back no further than the last marker.
   claim (result is :drawn(_, _))
-    == (old judge(@scan, @last_marker, TimedMarker { marker, time }, @has_slipped) is :draw(_))
+    == (old judge(@scan, @last_marker, TimedMarker { marker, time }, @has_slipped()) is :draw(_))
   claim if result is :drawn(line, _) {
     (old @last_marker) is some(first) and line.start_time == first.time and line.end_time == time
   }
 
   // **The right reason.**
   claim if result is :discarded(reason, _) {
-    old judge(@scan, @last_marker, TimedMarker { marker, time }, @has_slipped) == :discard(reason)
+    old judge(@scan, @last_marker, TimedMarker { marker, time }, @has_slipped()) == :discard(reason)
   }
 
   // **Right pixel.**
   claim if result is :drawn(line, _) { line.shows(@photons, @scan, @mirror) }
 
-  claim @last_marker == TimedMarker { marker, time } and not @has_slipped
+  claim @last_marker == TimedMarker { marker, time } and @last_slip == old @last_slip
 
-  @move_to(time)
+  @move_to(time + @scan.lag_ticks)
   count = @photon_count - @latest.count
   to = TimedMarker { marker, time }
-  outcome: Outcome = match judge(@scan, @last_marker, to, @has_slipped) {
+  outcome: Outcome = match judge(@scan, @last_marker, to, @has_slipped()) {
     :draw(sweep) => :drawn(draw(@mirror, sweep, @pulses), count)
     :discard(reason) => :discarded(reason, count)
   }
@@ -103,10 +114,11 @@ pub fn Backlog.end_stretch(edit self, marker: Marker, time: Time) -> Outcome {
 // Discards all that's held, as no marker will follow, and returns why and how many.
 pub fn Backlog.end_stream(edit self) -> (DiscardReason, Int) {
   claim result.1 == old @photon_count and @photon_count == 0
-  claim @last_marker is none and not @has_slipped and @photons.is_empty()
+  claim @last_marker is none and @last_slip is none and @photons.is_empty()
 
   discarded = (judge_last(@last_marker), @photon_count)
   @begin_stretch(none)
+  @last_slip = none
   @photon_count = 0
   @latest = Pulse { time: @latest.time, count: 0, total_delay: 0 }
   @photons = proof_only([])
@@ -114,10 +126,9 @@ pub fn Backlog.end_stream(edit self) -> (DiscardReason, Int) {
 }
 
 fn Backlog.begin_stretch(edit self, from: TimedMarker?) {
-  proved require if from is some(first) { first.time == @latest.time }
+  proved require if from is some(first) { first.time + @scan.lag_ticks == @latest.time }
 
   @last_marker = from
-  @has_slipped = false
   @pulses.clear()
   @photon_count = @latest.count
 }
@@ -129,7 +140,7 @@ fn Backlog.move_to(edit self, time: Time) {
 
   proof none_come_later(@photons, time, time + 1)
   proof if could_be_line(@scan, @last_marker, time) and @last_marker is some(last) {
-    latest_joins(@pulses, @latest, @photons, last.time, time)
+    latest_joins(@pulses, @latest, @photons, last.time + @scan.lag_ticks, time)
   }
 
   passed = replace(edit @latest, Pulse { time, count: 0, total_delay: 0 })
@@ -137,5 +148,7 @@ fn Backlog.move_to(edit self, time: Time) {
 }
 
 fn could_be_line(scan: Scan, from: TimedMarker?, now: Time) -> Bool {
-  from is some(first) and first.marker.edge == :start and now - first.time <= scan.max_line_ticks
+  from is some(first)
+    and first.marker.edge == :start
+    and now - scan.lag_ticks - first.time <= scan.max_line_ticks
 }

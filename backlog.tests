@@ -47,9 +47,9 @@ test "a slip of the clock spoils only its own stretch" {
   var backlog = Backlog(one_row)
   _ = backlog.end_stretch(start, 0)
   backlog.add_photon(1, 0)
-  backlog.note_slip()
+  backlog.note_slip(2)
   expect backlog.end_stretch(end, 10) == :discarded(:bad_timing, 1)
-  backlog.note_slip()
+  backlog.note_slip(20)
   _ = backlog.end_stretch(start, 20)
   expect backlog.end_stretch(end, 30) is :drawn(_, 0)
 }

@@ -5,8 +5,10 @@ import ./scan { Scan }
 
 pub spec data Photon { time: Int, delay: Int }
 
-// A marker that arrived, whether it ended a line that's fit to be drawn, and whether it came too
-// late to belong to the same pass as the one before.
+pub spec data Arrival { marker: Marker, time: Int }
+
+// A marker that took effect, its own time, whether it ended a line that's fit to be drawn, and
+// whether it came too late to belong to the same pass as the one before.
 pub spec data SeenMarker { marker: Marker, time: Int, ends_line: Bool, is_late: Bool }
 
 // What the records have said so far. Its lists go back to the last `finish`.
@@ -15,8 +17,10 @@ pub spec data History {
   overflows: Int = 0,
   tick: Int = 0,
   slips: Int = 0,
-  // Whether the clock has slipped since the last marker.
-  has_slipped: Bool = false,
+  // The time of each record that showed a slip.
+  slip_times: List<Int> = [],
+  // The markers that have arrived and are yet to take effect, and those that have taken it.
+  pending: List<Arrival> = [],
   markers: List<SeenMarker> = [],
   photons: List<Photon> = [],
 }
@@ -44,13 +48,17 @@ pub spec fn History.after_finish(self) -> History {
 }
 
 pub spec fn History.with_overflow(self) -> History {
-  History { ..self, overflows: @overflows + 1, tick: 0 }
+  History { ..self, overflows: @overflows + 1, tick: 0 }.caught_up()
 }
 
 // A tick that goes back means that an overflow record was lost.
 pub spec fn History.at_tick(self, tick: Int) -> History {
-  if tick >= @tick { return History { ..self, tick } }
-  History { ..self, tick, overflows: @overflows + 1, slips: @slips + 1, has_slipped: true }
+  if tick >= @tick { return History { ..self, tick }.caught_up() }
+  History { ..self, tick, overflows: @overflows + 1 }.caught_up().with_slip()
+}
+
+pub spec fn History.with_slip(self) -> History {
+  History { ..self, slips: @slips + 1, slip_times: @slip_times + [@now()] }
 }
 
 pub spec fn History.with_photon(self, delay: Int) -> History {
@@ -58,29 +66,50 @@ pub spec fn History.with_photon(self, delay: Int) -> History {
 }
 
 pub spec fn History.with_marker(self, marker: Marker) -> History {
-  (ends_line, is_late) = (@would_end_line(marker), @would_be_late(marker))
-  seen = SeenMarker { marker, time: @now(), ends_line, is_late }
-  History { ..self, markers: @markers + [seen], has_slipped: false }
+  History { ..self, pending: @pending + [Arrival { marker, time: @now() }] }.caught_up()
+}
+
+// A marker takes effect once the clock has reached its moved time.
+pub spec fn History.caught_up(self) -> History {
+  decreases @pending.size
+
+  next = @pending.first() else return self
+  if next.time + @scan.lag_ticks > @now() { return self }
+  @with_next_in_effect().caught_up()
+}
+
+pub spec fn History.with_next_in_effect(self) -> History {
+  next = @pending.first() else return self
+  (ends_line, is_late) = (@would_end_line(next), @would_be_late(next))
+  seen = SeenMarker { marker: next.marker, time: next.time, ends_line, is_late }
+  History { ..self, pending: @pending[1..], markers: @markers + [seen] }
 }
 
 // A line runs from a row's start straight to its end, in the image and in a time that's trusted.
-pub spec fn History.would_end_line(self, marker: Marker) -> Bool {
+pub spec fn History.would_end_line(self, next: Arrival) -> Bool {
   @markers.last() is some(last)
     and last.marker.edge == :start
-    and marker == Marker { ..last.marker, edge: :end }
-    and marker.row < @scan.height
-    and @scan.min_line_ticks <= @now() - last.time <= @scan.max_line_ticks
-    and not @has_slipped
+    and next.marker == Marker { ..last.marker, edge: :end }
+    and next.marker.row < @scan.height
+    and @scan.min_line_ticks <= next.time - last.time <= @scan.max_line_ticks
+    and not any slip in @slip_times { spoils(slip, last.time, next.time, @scan.lag_ticks) }
+}
+
+// A slip spoils a line if it's seen between the line's markers, or strictly between the earliest
+// and the latest of their own and moved times. The record that shows a slip has a later time than
+// all before it, so its time tells whether it came between two markers.
+spec fn spoils(slip: Int, start: Int, end: Int, lag: Int) -> Bool {
+  start < slip <= end or min(start, start + lag) < slip < max(end, end + lag)
 }
 
 // A row of the image has to start soon after the one above it ends.
-pub spec fn History.would_be_late(self, marker: Marker) -> Bool {
+pub spec fn History.would_be_late(self, next: Arrival) -> Bool {
   @markers.last() is some(last)
     and last.marker.edge == :end
-    and marker.edge == :start
-    and marker.frame == last.marker.frame
-    and marker.row == last.marker.row + 1 < @scan.height
-    and @now() - last.time > @scan.max_turnaround_ticks
+    and next.marker.edge == :start
+    and next.marker.frame == last.marker.frame
+    and next.marker.row == last.marker.row + 1 < @scan.height
+    and next.time - last.time > @scan.max_turnaround_ticks
 }
 
 pub spec fn count_between(photons: [Photon], from: Int, until: Int) -> Int {

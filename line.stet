@@ -5,18 +5,19 @@ import ./history { History, Photon, count_between, delay_between }
 import ./mirror { Mirror }
 import ./pixel { Pixel }
 import ./record { Row }
-import ./scan { LineTicks, Scan }
+import ./scan { Lag, LineTicks, Scan }
 import ./timebase { Time }
 
 // The photons that followed one laser pulse. They share a place in the image, so only their totals
 // are kept, and a device that's stuck on one tick can't fill memory.
 pub data Pulse { time: Time, count: Int, total_delay: Int }
 
-// One pass of the mirror, from a line's start marker to its end marker.
-pub data Sweep { row: Row, start: Time, duration: LineTicks, is_backward: Bool }
+// One pass of the mirror, from a line's start marker to its end marker. The mirror really began it
+// at `start + lag`.
+pub data Sweep { row: Row, start: Time, duration: LineTicks, is_backward: Bool, lag: Lag = 0 }
 
-// One row of a frame. Its times count laser pulses since the device's clock started, and its pixels
-// run from left to right, whichever way the mirror went.
+// One row of a frame. Its times are its markers' own, in laser pulses since the device's clock
+// started. Its pixels run from left to right, whichever way the mirror went.
 pub data Line { row: Row, start_time: Time, end_time: Time, pixels: List<Pixel> }
 
 pub spec fn Line.photon_count(self) -> Int { @pixels.sum(pixel => pixel.count) }
@@ -28,18 +29,19 @@ pub spec fn Line.shows(self, photons: [Photon], scan: Scan, mirror: Mirror) -> B
   is_backward = scan.is_bidirectional and @row % 2 == 1
   1 <= duration <= 1 << 32 and @pixels.size == mirror.width and every step in 0..mirror.width {
     pixel = @pixels[if is_backward { mirror.width - 1 - step } else { step }]
-    from = @start_time + mirror.first_tick(step, duration)
-    until = @start_time + mirror.first_tick(step + 1, duration)
+    from = @start_time + scan.lag_ticks + mirror.first_tick(step, duration)
+    until = @start_time + scan.lag_ticks + mirror.first_tick(step + 1, duration)
     pixel.count == count_between(photons, from, until)
       and pixel.total_delay == delay_between(photons, from, until)
       and pixel.has_true_mean()
   }
 }
 
-// Whether the lines have ended, and show the photons of the records.
+// Whether the lines were seen to their moved ends, and show the photons of the records.
 pub spec fn are_true(lines: [Line], history: History, mirror: Mirror) -> Bool {
   every line in lines {
-    line.end_time <= history.now() and line.shows(history.photons, history.scan, mirror)
+    line.end_time + history.scan.lag_ticks <= history.now()
+      and line.shows(history.photons, history.scan, mirror)
   }
 }
 
@@ -77,17 +79,19 @@ spec fn holds_span(pixel: Pixel, pulses: [Pulse], from: Int, until: Int) -> Bool
 }
 
 // Returns the time that the laser reaches a step's pixel.
-fn Sweep.time_of(self, mirror: Mirror, step: Int) -> Time {
+fn Sweep.time_of(self, mirror: Mirror, step: Int) -> Int {
   require 0 <= step <= mirror.width
 
-  @start + mirror.first_tick(step, @duration)
+  @start + @lag + mirror.first_tick(step, @duration)
 }
 
 pub fn draw(mirror: Mirror, sweep: Sweep, pulses: [Pulse]) -> Line {
   proved require in_time_order(pulses)
 
   // **No turnaround.** No caller can put a photon from outside the sweep in the image.
-  proved require every pulse in pulses { 0 <= pulse.time - sweep.start < sweep.duration }
+  proved require every pulse in pulses {
+    0 <= pulse.time - (sweep.start + sweep.lag) < sweep.duration
+  }
 
   claim result.row == sweep.row and result.pixels.size == mirror.width
   claim result.start_time == sweep.start and result.end_time == sweep.start + sweep.duration
@@ -102,7 +106,7 @@ pub fn draw(mirror: Mirror, sweep: Sweep, pulses: [Pulse]) -> Line {
   }
 
   average_dwell = F64(sweep.duration) / F64(mirror.width)
-  var pixels = List<Pixel>(), next = 0, from = sweep.start
+  var pixels = List<Pixel>(), next = 0, from = sweep.start + sweep.lag
   pixels.reserve(mirror.width)
   for step in 0..mirror.width {
     invariant pixels.size == step and from == sweep.time_of(mirror, step)
@@ -133,7 +137,7 @@ spec fn splits_at(pulses: [Pulse], index: Int, time: Int) -> Bool {
 }
 
 // Moves `next` past the pulses of a span, and returns their count of photons and total delay.
-fn gather(pulses: [Pulse], edit next: Int, from: ProofOnly<Int>, until: Time) -> (Int, Int) {
+fn gather(pulses: [Pulse], edit next: Int, from: ProofOnly<Int>, until: Int) -> (Int, Int) {
   proved require in_time_order(pulses) and splits_at(pulses, next, from) and from <= until
 
   claim splits_at(pulses, next, until)

@@ -2,10 +2,11 @@
 import ./accumulator
 import ./backlog { Backlog }
 import ./frame { Frame, Framer, all_come_from, are_made_of, lines_in, photons_in, unflagged }
-import ./history { History, intact_frames, line_ends }
+import ./history { Arrival, History, intact_frames, line_ends }
 import ./line { are_true, end_times, lines_stay_true }
 import ./record { Marker, Tick, decode, is_photon }
 import ./scan { Scan }
+import ./stretch { TimedMarker }
 import ./tally { Tally }
 import ./timebase { Timebase }
 
@@ -15,6 +16,8 @@ pub type Accumulator = accumulator.Accumulator
 // Turns one device's stream of records into frames.
 pub type Builder {
   timebase: Timebase,
+  // The markers that have arrived, and whose moved times the clock has yet to reach.
+  pending: Deque<TimedMarker>,
   backlog: Backlog,
   framer: Framer,
   counts: Tally,
@@ -28,7 +31,10 @@ pub type Builder {
   // **True to the records.** Each part agrees with what they've said.
   claim identical(@backlog.scan, @history.scan) and @backlog.photons == @history.photons
   claim @timebase.last_overflow == 16_384 * @history.overflows and @timebase.tick == @history.tick
-  claim @counts.clock_slips == @history.slips and @backlog.has_slipped == @history.has_slipped
+  claim @counts.clock_slips == @history.slips and @backlog.last_slip == @history.slip_times.last()
+  claim @pending.size == @history.pending.size and every at, held in @pending.into_list() {
+    held.marker == @history.pending[at].marker and held.time == @history.pending[at].time
+  }
   claim match (@backlog.last_marker, @history.markers.last()) {
     (some(held), some(seen)) => held.marker == seen.marker and held.time == seen.time
     (none, none) => true
@@ -46,6 +52,7 @@ export fn Builder.new(settings: Scan) -> Builder {
 
   Builder {
     timebase: Timebase(),
+    pending: Deque(),
     backlog: Backlog(settings),
     framer: Framer(settings.width, settings.height),
     counts: Tally {},
@@ -94,12 +101,16 @@ export fn Builder.push(edit self, records: [u32]) -> List<Frame> {
     spec before = @history
     match decode(word) {
       :photon(tick, delay) => {
-        proof lines_stay_true(lines_in(finished), @history.at_tick(tick), delay, @backlog.mirror)
-        @add_photon(tick, delay)
+        @advance_clock(tick, edit finished)
+        proof lines_stay_true(lines_in(finished), @history, delay, @backlog.mirror)
+        @add_photon(delay)
         prove are_true(lines_in(finished), @history, @backlog.mirror)
       }
-      :marker(tick, marker) => @add_marker(tick, marker, edit finished)
-      :overflow => @add_overflow()
+      :marker(tick, marker) => {
+        @advance_clock(tick, edit finished)
+        @add_marker(marker, edit finished)
+      }
+      :overflow => @add_overflow(edit finished)
     }
 
     prove identical(@history, before.after(word))
@@ -108,8 +119,9 @@ export fn Builder.push(edit self, records: [u32]) -> List<Frame> {
   finished
 }
 
-// Ends the scan. It discards the photons that are still waiting, and returns the frame that was
-// being scanned, if there was one. The clock and the tally carry on if more records are pushed.
+// Ends the scan. It drops the markers that haven't taken effect, discards the photons that are
+// still waiting, and returns the frame that was being scanned, if there was one. The clock and the
+// tally carry on if more records are pushed.
 export fn Builder.finish(edit self) -> List<Frame> {
   claim identical(@history, (old @history).after_finish())
 
@@ -129,6 +141,7 @@ export fn Builder.finish(edit self) -> List<Frame> {
   // **Every line, once.**
   claim identical(lines_in(result), old @framer.lines()) and @framer.lines().is_empty()
 
+  @pending.clear()
   (reason, count) = @backlog.end_stream()
   @counts.discarded.add(reason, count)
   @counts.waiting = 0
@@ -147,10 +160,9 @@ export fn Builder.tally(self) -> Tally {
   @counts
 }
 
-fn Builder.add_photon(edit self, tick: Tick, delay: u16) {
-  claim identical(@history, (old @history).at_tick(tick).with_photon(delay))
+fn Builder.add_photon(edit self, delay: u16) {
+  claim identical(@history, (old @history).with_photon(delay))
 
-  @advance_clock(tick)
   proof lines_stay_true(@framer.lines(), @history, delay, @backlog.mirror)
   @backlog.add_photon(@timebase.now(), delay)
   @counts.received += 1
@@ -158,8 +170,41 @@ fn Builder.add_photon(edit self, tick: Tick, delay: u16) {
   @history = proof_only(@history.with_photon(delay))
 }
 
-fn Builder.add_marker(edit self, tick: Tick, marker: Marker, edit finished: List<Frame>) {
-  claim identical(@history, (old @history).at_tick(tick).with_marker(marker))
+fn Builder.add_marker(edit self, marker: Marker, edit finished: List<Frame>) {
+  time = @timebase.now()
+  @pending.push_back(TimedMarker { marker, time })
+  @history =
+    proof_only(History { ..@history, pending: @history.pending + [Arrival { marker, time }] })
+  @catch_up(edit finished)
+}
+
+fn Builder.add_overflow(edit self, edit finished: List<Frame>) {
+  @timebase.overflow()
+  @history = proof_only(History { ..@history, overflows: @history.overflows + 1, tick: 0 })
+  @catch_up(edit finished)
+}
+
+fn Builder.advance_clock(edit self, tick: Tick, edit finished: List<Frame>) {
+  has_slipped = @timebase.advance(tick)
+  @history =
+    proof_only(History { ..@history, overflows: @history.overflows + Int(has_slipped), tick })
+  @catch_up(edit finished)
+  if not has_slipped { return }
+
+  @backlog.note_slip(@timebase.now())
+  @counts.clock_slips += 1
+  @history = proof_only(@history.with_slip())
+}
+
+// Applies each marker whose moved time the clock has reached.
+fn Builder.catch_up(edit self, edit finished: List<Frame>) {
+  while @pending.first() is some(next) and next.time + @backlog.scan.lag_ticks <= @timebase.now() {
+    @apply_next_marker(edit finished)
+  }
+}
+
+fn Builder.apply_next_marker(edit self, edit finished: List<Frame>) {
+  claim identical(@history, (old @history).with_next_in_effect())
   claim @counts.received == old @counts.received
   claim @photons_returned() - photons_in(finished)
     == old (@photons_returned() - photons_in(finished))
@@ -181,16 +226,15 @@ fn Builder.add_marker(edit self, tick: Tick, marker: Marker, edit finished: List
     }
   }
 
-  @advance_clock(tick)
-  time = @timebase.now()
+  TimedMarker { marker, time } = @pending.pop_front() else panic("a marker is due")
   match take @backlog.end_stretch(marker, time) {
     :drawn(whole, count) => {
-      prove @history.would_end_line(marker)
+      prove @history.would_end_line(Arrival { marker, time })
       @counts.placed += count
       @framer.mark(marker, time, is_late: false, whole, edit finished)
     }
     :discarded(reason, count) => {
-      prove not @history.would_end_line(marker)
+      prove not @history.would_end_line(Arrival { marker, time })
       @counts.discarded.add(reason, count)
       is_late = marker.edge == :start and reason == :bad_timing
       @framer.mark(marker, time, is_late, none, edit finished)
@@ -198,18 +242,5 @@ fn Builder.add_marker(edit self, tick: Tick, marker: Marker, edit finished: List
   }
 
   @counts.waiting = @backlog.photon_count
-  @history = proof_only(@history.with_marker(marker))
-}
-
-fn Builder.add_overflow(edit self) {
-  @timebase.overflow()
-  @history = proof_only(@history.with_overflow())
-}
-
-fn Builder.advance_clock(edit self, tick: Tick) {
-  @history = proof_only(@history.at_tick(tick))
-  if not @timebase.advance(tick) { return }
-
-  @backlog.note_slip()
-  @counts.clock_slips += 1
+  @history = proof_only(@history.with_next_in_effect())
 }

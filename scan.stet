@@ -11,6 +11,11 @@ pub type LineTicks = Int where 1 <= it <= 1 << 32
 // The time from a line's end marker to the next line's start marker.
 pub type TurnaroundTicks = Int where it >= 1
 
+pub const max_lag = 100_000
+
+// How many ticks the mirror runs behind its markers.
+pub type Lag = Int where 0 <= it <= max_lag
+
 // The part of the mirror's whole swing, by distance, that lies between a line's two markers.
 pub type Fill = F64 where 0.01 <= it < 1.0
 
@@ -30,6 +35,8 @@ pub data Scan {
   // A longer turnaround between two rows of the image ends the frame, which is flagged, since lost
   // markers could have hidden the beginning of another pass in it.
   max_turnaround_ticks: TurnaroundTicks,
+  // A marker's *moved time* is its own time plus this. Photons are placed by the moved times.
+  lag_ticks: Lag = 0,
 } where min_line_ticks <= max_line_ticks
 
 pub fn Scan.is_backward(self, row: Row) -> Bool { @is_bidirectional and row % 2 == 1 }

@@ -12,7 +12,7 @@ pub type Verdict = draw(Sweep) | discard(DiscardReason)
 pub data TimedMarker { marker: Marker, time: Time }
 
 // Judges the stretch from one marker to the next. `from` is none at the start of the stream, and
-// `has_slipped` says whether the clock slipped on the way.
+// `has_slipped` says whether the clock slipped in a way that would spoil a line.
 pub fn judge(scan: Scan, from: TimedMarker?, to: TimedMarker, has_slipped: Bool) -> Verdict {
   // **No turnaround.** A stretch is drawn exactly when it runs from the start of a row to the end
   // of the same row in the same frame, in a time that can be trusted.
@@ -29,6 +29,7 @@ pub fn judge(scan: Scan, from: TimedMarker?, to: TimedMarker, has_slipped: Bool)
     from is some(start)
       and sweep.start == start.time
       and sweep.start + sweep.duration == to.time
+      and sweep.lag == scan.lag_ticks
       and sweep.row == to.marker.row
       and sweep.is_backward == (scan.is_bidirectional and sweep.row % 2 == 1)
   }
@@ -63,7 +64,8 @@ pub fn judge(scan: Scan, from: TimedMarker?, to: TimedMarker, has_slipped: Bool)
     return :discard(:bad_timing)
   }
 
-  :draw(Sweep { row, start: first.time, duration, is_backward: scan.is_backward(row) })
+  is_backward = scan.is_backward(row)
+  :draw(Sweep { row, start: first.time, duration, is_backward, lag: scan.lag_ticks })
 }
 
 // Judges the stretch from the last marker, if there was one, to the end of the stream.

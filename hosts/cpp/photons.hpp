@@ -16,9 +16,17 @@
 
 namespace photons {
 
-using Scan = photons_Scan;
 using Pixel = photons_Pixel;
 using Tally = photons_Tally;
+
+// This repeats photons_Scan, since a C struct can't give the lag a default.
+struct Scan {
+  int64_t width, height;
+  photons_Motion motion;
+  bool is_bidirectional;
+  int64_t min_line_ticks, max_line_ticks, max_turnaround_ticks;
+  int64_t lag_ticks = 0;
+};
 
 // A setting was out of range, memory ran out, or the library met a bug of its own.
 struct Error : std::runtime_error {
@@ -32,6 +40,19 @@ namespace detail {
 
 inline void check(photons_TryStatus status) {
   if (status != photons_RETURNED) throw Error(photons_stopped());
+}
+
+inline photons_Scan c_scan(const Scan &scan) {
+  return {
+      .width = scan.width,
+      .height = scan.height,
+      .motion = scan.motion,
+      .is_bidirectional = scan.is_bidirectional,
+      .min_line_ticks = scan.min_line_ticks,
+      .max_line_ticks = scan.max_line_ticks,
+      .max_turnaround_ticks = scan.max_turnaround_ticks,
+      .lag_ticks = scan.lag_ticks,
+  };
 }
 
 template <typename T>
@@ -139,7 +160,10 @@ inline std::span<const Pixel> pixels(const Line &line) {
 class Builder {
  public:
   explicit Builder(const Scan &scan)
-      : builder_([&](auto *made) { return photons_try_Builder_new(nullptr, &scan, made); }) {}
+      : builder_([&](auto *made) {
+          photons_Scan settings = detail::c_scan(scan);
+          return photons_try_Builder_new(nullptr, &settings, made);
+        }) {}
 
   [[nodiscard]] Frames push(std::span<const uint32_t> records) {
     return frames_from([&](auto *frames) {

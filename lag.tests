@@ -1,0 +1,110 @@
+// Scans with a mirror that lags its markers. Each photon's delay is its time, so that a picture
+// shows where each one went.
+import ./accumulator { Accumulator }
+import ./device { line_end, line_start, overflow, photon }
+import ./frame { Frame }
+import ./photons { Builder }
+import ./scan { Lag, Scan }
+import ./tally { Discards, Tally }
+
+fn lagging(lag_ticks: Lag) -> Builder {
+  Builder(Scan {
+    width: 4,
+    height: 2,
+    motion: :linear,
+    is_bidirectional: true,
+    min_line_ticks: 30,
+    max_line_ticks: 50,
+    max_turnaround_ticks: 30,
+    lag_ticks,
+  })
+}
+
+fn photon_at(time: Int) -> u32 { photon(time % 16_384, time) }
+
+// Returns one frame's markers among some photons, in time order and with no overflow records.
+fn frame_with(photons: [Int], start: Int = 100) -> List<u32> {
+  markers = [
+    (start, line_start(start % 16_384, 0, 0)),
+    (start + 40, line_end((start + 40) % 16_384, 0, 0)),
+    (start + 60, line_start((start + 60) % 16_384, 0, 1)),
+    (start + 100, line_end((start + 100) % 16_384, 0, 1)),
+  ]
+
+  (markers + photons.map(time => (time, photon_at(time)))).sorted().map(each => each.1)
+}
+
+// Returns each frame's flag, and its lines with the time of the photon in each pixel.
+fn pictures(frames: [Frame]) -> List<Text> {
+  frames.map(frame => {
+    rows = frame.whole_lines().map(line => {
+      times = line.pixels.map(pixel => if pixel.count == 0 { "-" } else { "{pixel.total_delay}" })
+      "row {line.row}: {times.join(" ")}"
+    })
+
+    "{if frame.is_flagged() { "flagged" } else { "whole" }}, {rows.join(", ")}"
+  })
+}
+
+const near_the_edges = [104, 105, 144, 145, 164, 165]
+
+test "a late mirror's frame waits for the clock to reach its moved end" {
+  var builder = lagging(5)
+  discarded = Discards { turnaround: 2, outside_scan: 1 }
+  expect builder.push(frame_with(near_the_edges)).is_empty()
+  expect builder.tally() == Tally { received: 6, placed: 2, waiting: 1, discarded }
+  expect builder.push([photon_at(204)]).is_empty()
+  expect builder.tally() == Tally { received: 7, placed: 2, waiting: 2, discarded }
+
+  frames = builder.push([photon_at(205)])
+  expect pictures(frames) == ["whole, row 0: 105 - - 144, row 1: 204 - - 165"]
+  expect frames[0].whole_lines().map(line => (line.start_time, line.end_time))
+    == [(100, 140), (160, 200)]
+  expect frames[0].first_marker_time() == 100
+  expect builder.tally() == Tally { received: 8, placed: 4, waiting: 1, discarded }
+}
+
+test "an overflow moves the clock too" {
+  var builder = lagging(5)
+  _ = builder.push(frame_with(near_the_edges))
+  expect pictures(builder.push([overflow])) == ["whole, row 0: 105 - - 144, row 1: - - - 165"]
+}
+
+test "a marker that hasn't taken effect at the finish never arrived" {
+  var builder = lagging(5), sum = Accumulator(4, 2)
+  _ = builder.push(frame_with(near_the_edges) + [photon_at(204)])
+  frames = builder.finish()
+  expect pictures(frames) == ["flagged, row 0: 105 - - 144"]
+  expect sum.add(frames[0]) fails :flagged
+
+  discarded = Discards { turnaround: 2, missing_marker: 2, outside_scan: 1 }
+  expect builder.tally() == Tally { received: 7, placed: 2, discarded }
+  expect builder.push([overflow]).is_empty() and builder.finish().is_empty()
+}
+
+test "a lag may be longer than a line" {
+  var builder = lagging(70)
+  expect builder.push(frame_with([169, 170, 209, 210, 230, 269])).is_empty()
+  expect pictures(builder.push([overflow])) == ["whole, row 0: 170 - - 209, row 1: 269 - - 230"]
+  expect builder.tally()
+    == Tally { received: 6, placed: 4, discarded: Discards { turnaround: 1, outside_scan: 1 } }
+}
+
+test "a slip after a line's end marker spoils it, unless its moved end has been reached" {
+  records = frame_with([16_360, 16_386, 16_420, 16_460], start: 16_340)
+  tally = Tally { received: 4, waiting: 1, clock_slips: 1 }
+
+  var spoiled = lagging(10)
+  expect pictures(spoiled.push(records)) == ["flagged, row 1: - - 16420 -"]
+  expect spoiled.tally() == Tally { ..tally, placed: 1, discarded: Discards { bad_timing: 2 } }
+
+  var spared = lagging(6)
+  expect pictures(spared.push(records)) == ["whole, row 0: - 16360 - -, row 1: - - 16420 -"]
+  expect spared.tally() == Tally { ..tally, placed: 2, discarded: Discards { turnaround: 1 } }
+}
+
+test "one slip spoils every line that's still waiting for its moved end" {
+  var builder = lagging(200)
+  frames = builder.push(frame_with([16_390], start: 16_260) + [overflow])
+  expect frames.map(frame => (frame.is_flagged(), frame.whole_lines().size)) == [(true, 0)]
+}
