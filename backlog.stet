@@ -3,6 +3,7 @@
 import ./history { Photon, count_between, delay_between, none_come_later }
 import ./line { Line, Pulse, draw, in_time_order, latest_joins, sums_up }
 import ./mirror { Mirror }
+import ./recent { Recent }
 import ./record { Marker }
 import ./scan { Scan }
 import ./stretch { DiscardReason, TimedMarker, judge, judge_last }
@@ -18,8 +19,11 @@ pub type Backlog {
   pub readonly last_marker: TimedMarker? = none,
   // The time of the latest record that showed a slip of the clock.
   pub readonly last_slip: Time? = none,
-  // The earlier pulses of this stretch, for as long as it could still be a line.
+  // The pulses of this stretch before the horizon, for as long as it could still be a line.
   pulses: List<Pulse> = [],
+  // The pulses from the horizon on, apart from the latest. There are none unless the lag is
+  // negative.
+  recent: Recent = Recent(),
   // This is kept apart, since a marker may yet come on the same tick and claim it for the next
   // stretch.
   latest: Pulse = Pulse { time: 0, count: 0, total_delay: 0 },
@@ -57,9 +61,11 @@ pub fn Backlog.new(scan: Scan) -> Backlog {
 // other, so that the slip comes before the end of whichever line is judged next.
 pub fn Backlog.note_slip(edit self, time: Time) { @last_slip = time }
 
-// Whether the clock has slipped since the last marker.
+// Whether the clock has slipped since the earlier of the last marker's own and moved times.
 fn Backlog.has_slipped(self) -> Bool {
-  @last_marker is some(last) and @last_slip is some(slip) and slip > last.time
+  @last_marker is some(last)
+    and @last_slip is some(slip)
+    and slip > last.time + min(@scan.lag_ticks, 0)
 }
 
 pub fn Backlog.add_photon(edit self, time: Time, delay: u16) {
@@ -73,8 +79,8 @@ pub fn Backlog.add_photon(edit self, time: Time, delay: u16) {
   @photons = proof_only(@photons + [Photon { time, delay }])
 }
 
-// Ends the stretch at the moved time of a marker whose own time is given. No photon may have come
-// later than that, and those on that very tick stay for the next stretch.
+// Ends the stretch as a marker takes effect, which is at the later of its own `time` and its moved
+// time. The photons from its moved time on stay for the next stretch.
 pub fn Backlog.end_stretch(edit self, marker: Marker, time: Time) -> Outcome {
   // **Counted once.**
   claim match result {
@@ -99,8 +105,8 @@ pub fn Backlog.end_stretch(edit self, marker: Marker, time: Time) -> Outcome {
 
   claim @last_marker == TimedMarker { marker, time } and @last_slip == old @last_slip
 
-  @move_to(time + @scan.lag_ticks)
-  count = @photon_count - @latest.count
+  @move_to(time + max(@scan.lag_ticks, 0))
+  count = @photon_count - @recent.photon_count - @latest.count
   to = TimedMarker { marker, time }
   outcome: Outcome = match judge(@scan, @last_marker, to, @has_slipped()) {
     :draw(sweep) => :drawn(draw(@mirror, sweep, @pulses), count)
@@ -119,6 +125,7 @@ pub fn Backlog.end_stream(edit self) -> (DiscardReason, Int) {
   discarded = (judge_last(@last_marker), @photon_count)
   @begin_stretch(none)
   @last_slip = none
+  @recent = Recent()
   @photon_count = 0
   @latest = Pulse { time: @latest.time, count: 0, total_delay: 0 }
   @photons = proof_only([])
@@ -126,11 +133,13 @@ pub fn Backlog.end_stream(edit self) -> (DiscardReason, Int) {
 }
 
 fn Backlog.begin_stretch(edit self, from: TimedMarker?) {
-  proved require if from is some(first) { first.time + @scan.lag_ticks == @latest.time }
+  proved require if from is some(first) {
+    first.time + @scan.lag_ticks == horizon(@scan, @latest.time)
+  }
 
   @last_marker = from
   @pulses.clear()
-  @photon_count = @latest.count
+  @photon_count = @recent.photon_count + @latest.count
 }
 
 fn Backlog.move_to(edit self, time: Time) {
@@ -144,11 +153,23 @@ fn Backlog.move_to(edit self, time: Time) {
   }
 
   passed = replace(edit @latest, Pulse { time, count: 0, total_delay: 0 })
-  if could_be_line(@scan, @last_marker, time) { @pulses.push(passed) }
+  is_kept = could_be_line(@scan, @last_marker, time)
+  if @scan.lag_ticks >= 0 {
+    if is_kept { @pulses.push(passed) }
+    return
+  }
+
+  @recent.add(passed)
+  while @recent.take_before(horizon(@scan, time)) is some(pulse) {
+    if is_kept { @pulses.push(pulse) }
+  }
 }
+
+// Returns the earliest moved time of any marker that takes effect from now on.
+fn horizon(scan: Scan, now: Time) -> Int { now + min(scan.lag_ticks, 0) }
 
 fn could_be_line(scan: Scan, from: TimedMarker?, now: Time) -> Bool {
   from is some(first)
     and first.marker.edge == :start
-    and now - scan.lag_ticks - first.time <= scan.max_line_ticks
+    and horizon(scan, now) - scan.lag_ticks - first.time <= scan.max_line_ticks
 }

@@ -17,6 +17,8 @@ pub spec data History {
   overflows: Int = 0,
   tick: Int = 0,
   slips: Int = 0,
+  // The clock's time at the last `finish`.
+  began: Int = 0,
   // The time of each record that showed a slip.
   slip_times: List<Int> = [],
   // The markers that have arrived and are yet to take effect, and those that have taken it.
@@ -44,7 +46,7 @@ pub spec fn History.after(self, word: u32) -> History {
 }
 
 pub spec fn History.after_finish(self) -> History {
-  History { scan: @scan, overflows: @overflows, tick: @tick, slips: @slips }
+  History { scan: @scan, overflows: @overflows, tick: @tick, slips: @slips, began: @now() }
 }
 
 pub spec fn History.with_overflow(self) -> History {
@@ -65,7 +67,9 @@ pub spec fn History.with_photon(self, delay: Int) -> History {
   History { ..self, photons: @photons + [Photon { time: @now(), delay }] }
 }
 
+// A marker whose moved time is before the stream began counts as never having arrived.
 pub spec fn History.with_marker(self, marker: Marker) -> History {
+  if @now() + @scan.lag_ticks < @began { return self }
   History { ..self, pending: @pending + [Arrival { marker, time: @now() }] }.caught_up()
 }
 

@@ -108,3 +108,42 @@ test "one slip spoils every line that's still waiting for its moved end" {
   frames = builder.push(frame_with([16_390], start: 16_260) + [overflow])
   expect frames.map(frame => (frame.is_flagged(), frame.whole_lines().size)) == [(true, 0)]
 }
+
+test "an early mirror's frame comes back with its last marker" {
+  var builder = lagging(-5)
+  frames = builder.push(frame_with([94, 95, 134, 135, 154, 155, 194, 195]))
+  expect pictures(frames) == ["whole, row 0: 95 - - 134, row 1: 194 - - 155"]
+
+  discarded = Discards { turnaround: 2, outside_scan: 1 }
+  expect builder.tally() == Tally { received: 8, placed: 4, waiting: 1, discarded }
+}
+
+test "a marker whose moved time is before 0 never arrived" {
+  expect pictures(lagging(-100).push(frame_with([10, 60])))
+    == ["whole, row 0: - 10 - -, row 1: - - - 60"]
+
+  var builder = lagging(-101)
+  frames = builder.push(frame_with([10, 60]))
+  expect pictures(frames) == ["flagged, row 1: - - - 60"] and frames[0].first_marker_time() == 140
+  expect builder.tally()
+    == Tally { received: 2, placed: 1, discarded: Discards { missing_marker: 1 } }
+}
+
+test "nor did one whose moved time is before the last finish" {
+  (finished_at, expected) =
+    each((80, "whole, row 0: - 90 - -, row 1: - - - -"), (81, "flagged, row 1: - - - -"))
+
+  var builder = lagging(-20)
+  _ = builder.push([photon_at(finished_at)])
+  _ = builder.finish()
+  expect pictures(builder.push(frame_with([90]))) == [expected]
+}
+
+test "a slip before a line's start marker spoils it, if that's after its moved start" {
+  // The slip shows on the photon at 16,390, or else on the start marker itself, 10 ticks later.
+  (lag, photons, is_spoiled) = each((-10, 2, false), (-11, 2, true), (0, 1, false), (-1, 1, true))
+
+  var builder = lagging(lag)
+  frames = builder.push(frame_with([16_000, 16_390][..photons], start: 16_400))
+  expect frames.map(frame => frame.is_flagged()) == [is_spoiled]
+}

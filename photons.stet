@@ -8,7 +8,7 @@ import ./record { Marker, Tick, decode, is_photon }
 import ./scan { Scan }
 import ./stretch { TimedMarker }
 import ./tally { Tally }
-import ./timebase { Timebase }
+import ./timebase { Time, Timebase }
 
 // Importing this makes its exports part of the library.
 pub type Accumulator = accumulator.Accumulator
@@ -16,6 +16,8 @@ pub type Accumulator = accumulator.Accumulator
 // Turns one device's stream of records into frames.
 pub type Builder {
   timebase: Timebase,
+  // The clock's time at the last `finish`. No earlier photon is still held.
+  began: Time = 0,
   // The markers that have arrived, and whose moved times the clock has yet to reach.
   pending: Deque<TimedMarker>,
   backlog: Backlog,
@@ -31,6 +33,7 @@ pub type Builder {
   // **True to the records.** Each part agrees with what they've said.
   claim identical(@backlog.scan, @history.scan) and @backlog.photons == @history.photons
   claim @timebase.last_overflow == 16_384 * @history.overflows and @timebase.tick == @history.tick
+  claim @began == @history.began
   claim @counts.clock_slips == @history.slips and @backlog.last_slip == @history.slip_times.last()
   claim @pending.size == @history.pending.size and every at, held in @pending.into_list() {
     held.marker == @history.pending[at].marker and held.time == @history.pending[at].time
@@ -141,6 +144,7 @@ export fn Builder.finish(edit self) -> List<Frame> {
   // **Every line, once.**
   claim identical(lines_in(result), old @framer.lines()) and @framer.lines().is_empty()
 
+  @began = @timebase.now()
   @pending.clear()
   (reason, count) = @backlog.end_stream()
   @counts.discarded.add(reason, count)
@@ -172,6 +176,8 @@ fn Builder.add_photon(edit self, delay: u16) {
 
 fn Builder.add_marker(edit self, marker: Marker, edit finished: List<Frame>) {
   time = @timebase.now()
+  if time + @backlog.scan.lag_ticks < @began { return }
+
   @pending.push_back(TimedMarker { marker, time })
   @history =
     proof_only(History { ..@history, pending: @history.pending + [Arrival { marker, time }] })

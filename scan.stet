@@ -13,8 +13,8 @@ pub type TurnaroundTicks = Int where it >= 1
 
 pub const max_lag = 100_000
 
-// How many ticks the mirror runs behind its markers.
-pub type Lag = Int where 0 <= it <= max_lag
+// How many ticks the mirror runs behind its markers. It's negative if the mirror runs ahead.
+pub type Lag = Int where -max_lag <= it <= max_lag
 
 // The part of the mirror's whole swing, by distance, that lies between a line's two markers.
 pub type Fill = F64 where 0.01 <= it < 1.0

@@ -86,7 +86,7 @@ static void a_flagged_frame_is_not_accumulated() {
 }
 
 static void bad_settings_throw() {
-  std::vector<photons::Scan> scans(7, two_by_two);
+  std::vector<photons::Scan> scans(9, two_by_two);
   scans[0].width = 0;
   scans[1].height = 4097;
   scans[2].motion = photons::sine(1.0);
@@ -94,8 +94,19 @@ static void bad_settings_throw() {
   scans[4].min_line_ticks = 101;
   scans[5].motion.kind = 9;
   scans[6].max_turnaround_ticks = 0;
+  scans[7].lag_ticks = 100'001;
+  scans[8].lag_ticks = -100'001;
   for (const auto &scan : scans) EXPECT(throws([&] { photons::Builder builder(scan); }));
   EXPECT(throws([] { photons::Accumulator sum(-1, 2); }));
+}
+
+static void the_longest_lags_are_accepted() {
+  EXPECT(two_by_two.lag_ticks == 0);
+  for (int64_t lag : {100'000, -100'000}) {
+    photons::Scan scan = two_by_two;
+    scan.lag_ticks = lag;
+    EXPECT(photons::Builder(scan).push(one_frame).size() == 0);
+  }
 }
 
 static void an_accumulator_survives_a_misuse() {
@@ -112,5 +123,6 @@ int main() {
   a_frame_that_was_moved_away_throws();
   a_flagged_frame_is_not_accumulated();
   bad_settings_throw();
+  the_longest_lags_are_accepted();
   an_accumulator_survives_a_misuse();
 }

@@ -1,0 +1,24 @@
+// Holds back the latest pulses of a mirror that runs ahead, since a marker that's yet to arrive may
+// have a moved time before them.
+import ./line { Pulse }
+
+pub type Recent { queue: Deque<Pulse> = Deque(), pub readonly photon_count: Int = 0 }
+  claim @photon_count == @queue.into_list().sum(pulse => pulse.count)
+
+pub fn Recent.new() -> Recent { Recent {} }
+
+pub spec fn Recent.pulses(self) -> [Pulse] { @queue.into_list() }
+
+pub fn Recent.add(edit self, pulse: Pulse) {
+  @queue.push_back(pulse)
+  @photon_count += pulse.count
+}
+
+// Removes and returns the oldest pulse, if it came before a time.
+pub fn Recent.take_before(edit self, time: Int) -> Pulse? {
+  oldest = try @queue.first()
+  if oldest.time >= time { return none }
+
+  @photon_count -= oldest.count
+  @queue.pop_front()
+}
