@@ -6,7 +6,7 @@ import ./line { Line }
 import ./photons { Builder }
 import ./pixel { Pixel }
 import ./record { FrameCounter, Row }
-import ./scan { Motion, Scan }
+import ./scan { Lag, Motion, Scan }
 import ./scanner { Arrival, Fault, Leg, Session, Truth, play }
 import ./tally { Tally }
 import ./timebase { Time }
@@ -59,14 +59,15 @@ fn dwell_around(scan: Scan, row: Int, tick: Int, duration: Int) -> Int {
 
 fn expected_line(scan: Scan, row: Row, start: Time, end: Time, photons: [(Int, Int)]) -> Line {
   duration = end - start
-  inside = photons.filter(each => start <= each.0 < end)
+  moved_start = start + scan.lag_ticks
+  inside = photons.filter(each => moved_start <= each.0 < end + scan.lag_ticks)
   pixels = List.filled_by(scan.width, x => {
-    here = inside.filter(each => column_at(scan, row, each.0 - start, duration) == x)
+    here = inside.filter(each => column_at(scan, row, each.0 - moved_start, duration) == x)
     (time, _) = here.first()
       else return Pixel { count: 0, brightness: 0.0, total_delay: 0, mean_delay: none }
 
     (count, total_delay) = (here.size, here.sum(each => each.1))
-    dwell = dwell_around(scan, row, time - start, duration)
+    dwell = dwell_around(scan, row, time - moved_start, duration)
     brightness = F64(count) * (F64(duration) / F64(scan.width)) / F64(dwell)
     Pixel { count, brightness, total_delay, mean_delay: F64(total_delay) / F64(count) }
   })
@@ -83,10 +84,17 @@ fn is_next(scan: Scan, before: Arrival, after: Arrival) -> Bool {
   may_end_frame and after.place == 0 and after.counter == (before.counter + 1) % 16
 }
 
-fn is_good_line(scan: Scan, start: Arrival, end: Arrival) -> Bool {
+// Returns the markers that took effect. The others count as never having arrived.
+fn in_effect(scan: Scan, session: Session) -> List<Arrival> {
+  session.markers.filter(marker => session.began <= marker.time + scan.lag_ticks <= session.ended)
+}
+
+fn is_good_line(scan: Scan, session: Session, start: Arrival, end: Arrival) -> Bool {
+  times = [start.time, end.time, start.time + scan.lag_ticks, end.time + scan.lag_ticks].sorted()
   start.place % 2 == 0
     and is_next(scan, start, end)
     and start.slips == end.slips
+    and not session.slip_times.any(slip => times[0] < slip < times[3])
     and scan.min_line_ticks <= end.time - start.time <= scan.max_line_ticks
 }
 
@@ -115,13 +123,13 @@ fn passes(scan: Scan, markers: [Arrival]) -> List<List<Arrival>> {
 }
 
 fn expected_pictures(scan: Scan, session: Session) -> List<Picture> {
-  passes(scan, session.markers).filter_map(pass => {
+  passes(scan, in_effect(scan, session)).filter_map(pass => {
     markers = pass.filter(marker => marker.place / 2 < scan.height)
     first = try markers.first()
     var lines = List<Line>()
     for at in 1..markers.size {
       (start, end) = (markers[at - 1], markers[at])
-      if not is_good_line(scan, start, end) { continue }
+      if not is_good_line(scan, session, start, end) { continue }
       lines.push(expected_line(scan, start.place / 2, start.time, end.time, session.photons))
     }
 
@@ -133,10 +141,11 @@ fn expected_pictures(scan: Scan, session: Session) -> List<Picture> {
 fn expected_tally(scan: Scan, truth: Truth) -> Tally {
   var tally = Tally { clock_slips: truth.slips }
   for session in truth.sessions {
+    markers = in_effect(scan, session)
     for (time, _) in session.photons {
       tally.received += 1
-      before = session.markers.last_where(marker => marker.time <= time)
-      after = session.markers.first_where(marker => marker.time > time)
+      before = markers.last_where(marker => marker.time + scan.lag_ticks <= time)
+      after = markers.first_where(marker => marker.time + scan.lag_ticks > time)
       match (before, after) {
         (none, none) => tally.discarded.outside_scan += 1
         (none, some(next)) if next.place % 2 == 0 => tally.discarded.outside_scan += 1
@@ -148,7 +157,7 @@ fn expected_tally(scan: Scan, truth: Truth) -> Tally {
             tally.discarded.turnaround += 1
           } else if last.place / 2 >= scan.height {
             tally.discarded.outside_scan += 1
-          } else if is_good_line(scan, last, next) {
+          } else if is_good_line(scan, session, last, next) {
             tally.placed += 1
           } else {
             tally.discarded.bad_timing += 1
@@ -198,6 +207,55 @@ test "any scan matches the model" (setup: Setup, legs: Legs, buffer_size: Few) {
     _ = check(scan, truth, buffer_size)
     _ = check(Scan { ..scan, is_bidirectional: false }, truth, buffer_size)
     _ = check(Scan { ..scan, max_turnaround_ticks: 10_000 }, truth, buffer_size)
+  }
+}
+
+// Returns lags that put moved markers on the same tick as other records, or just beside it.
+fn lags_that_tie(legs: [Leg]) -> List<Lag> {
+  ticks = legs.first_items(2).sum(leg => leg.ticks)
+  [1, -1, ticks, -ticks, ticks + 1, -ticks - 1]
+}
+
+test "any scan matches the model with any lag" (setup: Setup, legs: Legs, lag: Lag, size: Few) {
+  Setup { width, height, rows_below, first_counter } = setup
+  (motion, is_bidirectional) =
+    each((Motion.linear, true), (Motion.sine(0.9), true), (Motion.linear, false))
+  scan = Scan { ..two_by_two, width, height, motion, is_bidirectional, max_line_ticks: 30_000 }
+
+  intact = legs.map(leg => Leg { ..leg, fault: none })
+  sparse = List.filled_by(legs.size, at => if at % 5 == 3 { legs[at] } else { intact[at] })
+  for version in [legs[..], intact[..], sparse[..]] {
+    truth = play(height + rows_below, first_counter, version)
+    for lag_ticks in lags_that_tie(legs) + [lag] {
+      _ = check(Scan { ..scan, lag_ticks }, truth, size)
+    }
+  }
+}
+
+// Pushes one record at a time, and checks what has come back and what's waiting after each.
+fn check_each_record(scan: Scan, truth: Truth) {
+  var builder = Builder(scan)
+  for session in truth.sessions {
+    var returned = 0
+    for at, word in session.records {
+      returned += builder.push([word]).size
+      so_far = session.after(at + 1)
+      last = in_effect(scan, so_far).last()
+      is_open = last is some(marker) and marker.place < 2 * scan.height - 1
+      expect returned == expected_pictures(scan, so_far).size - Int(is_open)
+
+      since = if last is some(marker) { marker.time + scan.lag_ticks } else { 0 }
+      expect builder.tally().waiting == so_far.photons.count(each => each.0 >= since)
+    }
+
+    _ = builder.finish()
+  }
+}
+
+test "frames and photons wait just until their marker takes effect" (legs: Legs, lag: Lag) {
+  few = legs.first_items(12)
+  for lag_ticks in lags_that_tie(few) + [0, lag] {
+    check_each_record(Scan { ..two_by_two, lag_ticks }, play(2, 0, few))
   }
 }
 
@@ -257,6 +315,20 @@ test "every pair of faults matches the model, as the counter wraps" {
   }
 }
 
+test "every fault matches the model with a lag, wherever it falls" {
+  // Records come every 1,000 ticks, so these lags put a moved marker on a slip or on either side.
+  leg = Leg { ticks: 5000, photons: List.filled_by(5, at => (1000 * at, u16(at))) }
+  lag = each(999, 1000, 1001, 2000, 2001, 3000, 3001, 17_000, 40_000)
+  scan = Scan { ..two_by_two, lag_ticks: each(lag, -lag) }
+  for at in 0..14 {
+    for fault in faults {
+      var legs = List.filled(20, leg)
+      legs[at].fault = fault
+      _ = check(scan, play(2, 15, legs), 7)
+    }
+  }
+}
+
 // Few values for each field, so that markers often pair up and ticks often go back.
 type Stray = light(Few) | start(Few, Bool, Few) | end(Few, Bool, Few) | other(u32)
 
@@ -268,6 +340,7 @@ test "nonsense gives the same frames however it's cut" (strays: List<Stray>, buf
     :other(word) => word
   })
 
-  uncut = build(two_by_two, [Session { records }], records.size + 1)
-  expect build(two_by_two, [Session { records }], buffer_size) == uncut
+  scan = Scan { ..two_by_two, lag_ticks: each(0, 10, -10, 20_000, -20_000) }
+  uncut = build(scan, [Session { records }], records.size + 1)
+  expect build(scan, [Session { records }], buffer_size) == uncut
 }

@@ -21,11 +21,38 @@ pub data Leg { ticks: Ticks, photons: List<(Ticks, u16)>, fault: Fault? = none }
 // how many lost overflow records had shown by then.
 pub data Arrival { counter: Int, place: Int, time: Int, slips: Int }
 
+// The clock's time after a record, and how many of the session's photons and markers had come
+// before that record.
+pub data Progress { clock: Int, photons: Int, markers: Int }
+
 // All that comes before one call of `finish`. A photon is its time and its delay.
 pub data Session {
   records: List<u32> = [],
   photons: List<(Int, Int)> = [],
   markers: List<Arrival> = [],
+  // The clock's time before the first record and after the last.
+  began: Int = 0,
+  ended: Int = 0,
+  // The time of each record that showed a lost overflow record.
+  slip_times: List<Int> = [],
+  progress: List<Progress> = [],
+}
+
+fn Session.add(edit self, word: u32, clock: Int) {
+  @records.push(word)
+  @progress.push(Progress { clock, photons: @photons.size, markers: @markers.size })
+  @ended = clock
+}
+
+// Returns the session as it stood after some of its records.
+pub fn Session.after(self, count: Int) -> Session {
+  next = @progress.get(count) else return self
+  Session {
+    ..self,
+    photons: @photons[..next.photons],
+    markers: @markers[..next.markers],
+    ended: if count == 0 { @began } else { @progress[count - 1].clock },
+  }
 }
 
 // Its times are early by any lost overflow records that left no trace.
@@ -45,11 +72,19 @@ fn Device.send(edit self, time: Int, word: u32) -> Int {
   if due > 0 and @loses_overflow {
     due -= 1
     @loses_overflow = false
-    if due == 0 and time - @last_sent < 16_384 { @slips += 1 } else { @unseen_ticks += 16_384 }
+    if due == 0 and time - @last_sent < 16_384 {
+      @slips += 1
+      @session.slip_times.push(time - @unseen_ticks)
+    } else {
+      @unseen_ticks += 16_384
+    }
   }
 
-  @session.records.grow_by(due, overflow)
-  @session.records.push(word)
+  for _ in 0..due {
+    @session.add(overflow, (@session.ended / 16_384 + 1) * 16_384)
+  }
+
+  @session.add(word, time - @unseen_ticks)
   @last_sent = time
   time - @unseen_ticks
 }
@@ -81,7 +116,10 @@ pub fn play(rows: Int, first_counter: Int, legs: [Leg]) -> Truth {
       some(:loses_frames(gap)) => number += gap * per_frame
       some(:restarts_frame) => number -= number % per_frame
       some(:loses_overflow) => device.loses_overflow = true
-      some(:is_finished) => sessions.push(replace(edit device.session, Session {}))
+      some(:is_finished) => {
+        clock = device.session.ended
+        sessions.push(replace(edit device.session, Session { began: clock, ended: clock }))
+      }
       some(:loses_marker) | some(:sends_stray(_)) | none => {}
     }
 
