@@ -24,17 +24,18 @@ class Microscope {
   using Sample = std::function<Glow(double x, double y)>;
 
   static constexpr int ticks_per_sweep = 5000;
-  // The markers come this long after and before the mirror's turning points.
+  // With no lag, the markers come this long after and before the mirror's turning points.
   static constexpr int margin = 600;
 
-  Microscope(int width, int height, Sample sample)
-      : width_(width), height_(height), sample_(std::move(sample)) {
+  // The mirror really runs `lag` ticks behind its markers.
+  Microscope(int width, int height, Sample sample, int lag = 0)
+      : width_(width), height_(height), lag_(lag), sample_(std::move(sample)) {
     for (int tick = 0; tick < ticks_per_sweep; tick++) {
       positions_.push_back(0.5 + swing(tick + 0.5) / fill() / 2);
     }
   }
 
-  photons::Scan scan() const {
+  photons::Scan scan(int64_t lag_ticks = 0) const {
     return {
         .width = width_,
         .height = height_,
@@ -43,6 +44,7 @@ class Microscope {
         .min_line_ticks = 3700,
         .max_line_ticks = 3900,
         .max_turnaround_ticks = 1300,
+        .lag_ticks = lag_ticks,
     };
   }
 
@@ -54,12 +56,7 @@ class Microscope {
         if (at == margin && row != lost_row) out.push_back(records::line_start(tick_, frame_, row));
         if (at == ticks_per_sweep - margin) out.push_back(records::line_end(tick_, frame_, row));
 
-        double x = row % 2 == 0 ? positions_[at] : 1 - positions_[at];
-        Glow glow = sample_(x, (row + 0.5) / height_);
-        if (uniform() < glow.chance) out.push_back(records::photon(tick_, delay(glow)));
-
-        tick_ = (tick_ + 1) % records::ticks_per_overflow;
-        if (tick_ == 0) out.push_back(records::overflow);
+        fire(glow_at(row * ticks_per_sweep + at - lag_), out);
       }
     }
 
@@ -67,9 +64,33 @@ class Microscope {
     return out;
   }
 
+  // Stops the scan, and returns the records until the next overflow after the mirror has caught up.
+  std::vector<uint32_t> read_to_end() {
+    std::vector<uint32_t> out;
+    for (int at = 0; at < lag_ || tick_ != 0; at++) {
+      fire(at < lag_ ? glow_at(at - lag_) : Glow{0, 0}, out);
+    }
+    return out;
+  }
+
  private:
   static double swing(double tick) { return -std::cos(std::numbers::pi * tick / ticks_per_sweep); }
   static double fill() { return -swing(margin); }
+
+  // Returns what the laser is on, this long after the mirror begins a frame.
+  Glow glow_at(int ticks) const {
+    int period = height_ * ticks_per_sweep, within = (ticks % period + period) % period;
+    int row = within / ticks_per_sweep, at = within % ticks_per_sweep;
+    return sample_(row % 2 == 0 ? positions_[at] : 1 - positions_[at], (row + 0.5) / height_);
+  }
+
+  // Sends one laser pulse, and moves the clock on.
+  void fire(Glow glow, std::vector<uint32_t> &out) {
+    if (uniform() < glow.chance) out.push_back(records::photon(tick_, delay(glow)));
+
+    tick_ = (tick_ + 1) % records::ticks_per_overflow;
+    if (tick_ == 0) out.push_back(records::overflow);
+  }
 
   double uniform() { return (random_() >> 11) * 0x1p-53; }
 
@@ -78,7 +99,7 @@ class Microscope {
     return std::min(-glow.lifetime_ps * std::log(1 - uniform()), 65535.0);
   }
 
-  int width_, height_;
+  int width_, height_, lag_;
   Sample sample_;
   std::vector<double> positions_;
   std::mt19937_64 random_{1};

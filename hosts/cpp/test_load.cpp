@@ -22,7 +22,7 @@ static int64_t discarded(const photons::Builder &builder) {
          by_reason.outside_scan;
 }
 
-static photons::Scan largest_scan() {
+static photons::Scan largest_scan(int64_t lag = 0) {
   return {
       .width = 4096,
       .height = 4096,
@@ -31,6 +31,7 @@ static photons::Scan largest_scan() {
       .min_line_ticks = 1,
       .max_line_ticks = int64_t{1} << 32,
       .max_turnaround_ticks = INT64_MAX,
+      .lag_ticks = lag,
   };
 }
 
@@ -65,11 +66,11 @@ static void the_longest_line() {
   for (const auto &pixel : photons::pixels(drawn)) EXPECT(pixel.count == 64);
 }
 
-static void a_broken_device() {
+static void a_broken_device(int64_t lag) {
   std::mt19937 random(1);
   std::function<uint32_t()> faults[] = {[] { return 0; }, [] { return ~0u; }, std::ref(random)};
   for (auto &next_word : faults) {
-    photons::Builder builder(largest_scan());
+    photons::Builder builder(largest_scan(lag));
     int64_t sent = 0, in_pixels = 0;
     for (int i = 0; i < 300; i++) {
       std::vector<uint32_t> buffer(1 << 16);
@@ -87,18 +88,22 @@ static void a_broken_device() {
 }
 
 // Prints the speed, which isn't checked since it depends on the machine.
-static void ten_seconds_of_video() {
+static void ten_seconds_of_video(int lag) {
   // These 16 frames fill a whole number of overflows and of frame counts, so they can be repeated.
   Microscope microscope(512, 512, [](double, double) { return Glow{0.25, 2500}; });
   std::vector<std::vector<uint32_t>> buffers;
   for (int i = 0; i < 16; i++) buffers.push_back(microscope.read_frame());
 
-  photons::Builder builder(microscope.scan());
+  // The clock runs for a while before the scan starts and after it stops, for the sake of the lag.
+  std::vector<uint32_t> rest(7, overflow);
+  photons::Builder builder(microscope.scan(lag));
   photons::Accumulator sum(512, 512);
+  EXPECT(builder.push(rest).size() == 0);
   auto start = std::chrono::steady_clock::now();
   for (int i = 0; i < 320; i++) {
     for (const auto &frame : builder.push(buffers[i % 16])) EXPECT(sum.add(frame));
   }
+  for (const auto &frame : builder.push(rest)) EXPECT(sum.add(frame));
   std::chrono::duration<double> took = std::chrono::steady_clock::now() - start;
 
   EXPECT(builder.finish().size() == 0 && sum.frame_count() == 320);
@@ -107,12 +112,15 @@ static void ten_seconds_of_video() {
     for (const auto &pixel : sum.row(y)) in_pixels += pixel.count;
   }
   EXPECT(in_pixels + discarded(builder) == builder.tally().received);
-  std::printf("%.0f million photons in %.1f s\n", builder.tally().received / 1e6, took.count());
+  std::printf("%.0f million photons in %.1f s, with a lag of %d\n", builder.tally().received / 1e6,
+              took.count(), lag);
 }
 
 int main() {
   the_largest_frame();
   the_longest_line();
-  a_broken_device();
-  ten_seconds_of_video();
+  for (int lag : {0, 100'000, -100'000}) {
+    a_broken_device(lag);
+    ten_seconds_of_video(lag);
+  }
 }

@@ -4,22 +4,25 @@
 
 constexpr int width = 32, height = 4;
 
-static photons::Accumulator image_of(Microscope::Sample sample, int frames) {
-  Microscope microscope(width, height, sample);
-  photons::Builder builder(microscope.scan());
+static photons::Accumulator image_of(Microscope::Sample sample, int frames, int lag = 0) {
+  Microscope microscope(width, height, sample, lag);
+  photons::Builder builder(microscope.scan(lag));
   photons::Accumulator sum(width, height);
   for (int i = 0; i < frames; i++) {
     for (const auto &frame : builder.push(microscope.read_frame())) EXPECT(sum.add(frame));
   }
+  for (const auto &frame : builder.push(microscope.read_to_end())) EXPECT(sum.add(frame));
 
   EXPECT(sum.frame_count() == frames);
   return sum;
 }
 
-static void a_stripe_lights_just_its_own_column_in_both_directions() {
+static void a_stripe_lights_just_its_own_column_in_both_directions(int lag) {
   for (int stripe = 0; stripe < width; stripe++) {
-    auto sum = image_of(
-        [&](double x, double) { return Glow{std::floor(x * width) == stripe ? 1.0 : 0.0, 2000}; }, 1);
+    auto glow = [&](double x, double) {
+      return Glow{std::floor(x * width) == stripe ? 1.0 : 0.0, 2000};
+    };
+    auto sum = image_of(glow, 1, lag);
 
     for (int y = 0; y < height; y++) {
       for (int x = 0; x < width; x++) EXPECT((sum.row(y)[x].count > 0) == (x == stripe));
@@ -40,6 +43,14 @@ static void light_from_the_turnaround_never_enters_the_image() {
   EXPECT(builder.tally().placed == 0);
 }
 
+static void nor_does_it_with_a_lag(int lag) {
+  auto outside = [](double x, double) { return Glow{x < 0 || x > 1 ? 1.0 : 0.0, 2000}; };
+  auto sum = image_of(outside, 3, lag);
+  for (int y = 0; y < height; y++) {
+    for (const auto &pixel : sum.row(y)) EXPECT(pixel.count == 0);
+  }
+}
+
 static void an_even_sample_has_an_even_brightness_and_its_own_lifetime() {
   const int frames = 200;
   auto sum = image_of([](double, double) { return Glow{1.0, 2500}; }, frames);
@@ -55,7 +66,10 @@ static void an_even_sample_has_an_even_brightness_and_its_own_lifetime() {
 }
 
 int main() {
-  a_stripe_lights_just_its_own_column_in_both_directions();
+  for (int lag : {0, 40, -40, -600, 7000, 100'000}) {
+    a_stripe_lights_just_its_own_column_in_both_directions(lag);
+  }
   light_from_the_turnaround_never_enters_the_image();
+  for (int lag : {40, -40, -600, 7000}) nor_does_it_with_a_lag(lag);
   an_even_sample_has_an_even_brightness_and_its_own_lifetime();
 }
