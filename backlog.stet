@@ -9,6 +9,9 @@ import ./scan { Scan }
 import ./stretch { DiscardReason, TimedMarker, judge, judge_last }
 import ./timebase { Time }
 
+// Pulses are settled at each marker, or once this many are overdue. It's slow to do so one by one.
+const spare_pulses = 1024
+
 // What became of the photons in a stretch.
 pub type Outcome = drawn(Line, Int) | discarded(DiscardReason, Int)
 
@@ -106,6 +109,7 @@ pub fn Backlog.end_stretch(edit self, marker: Marker, time: Time) -> Outcome {
   claim @last_marker == TimedMarker { marker, time } and @last_slip == old @last_slip
 
   @move_to(time + max(@scan.lag_ticks, 0))
+  @settle()
   count = @photon_count - @recent.photon_count - @latest.count
   to = TimedMarker { marker, time }
   outcome: Outcome = match judge(@scan, @last_marker, to, @has_slipped()) {
@@ -142,7 +146,7 @@ fn Backlog.begin_stretch(edit self, from: TimedMarker?) {
   @photon_count = @recent.photon_count + @latest.count
 }
 
-fn Backlog.move_to(edit self, time: Time) {
+inline fn Backlog.move_to(edit self, time: Time) {
   require time >= @latest.time
 
   if time == @latest.time { return }
@@ -153,14 +157,19 @@ fn Backlog.move_to(edit self, time: Time) {
   }
 
   passed = replace(edit @latest, Pulse { time, count: 0, total_delay: 0 })
-  is_kept = could_be_line(@scan, @last_marker, time)
-  if @scan.lag_ticks >= 0 {
-    if is_kept { @pulses.push(passed) }
-    return
+  if @scan.lag_ticks < 0 {
+    @recent.add(passed)
+    if @recent.size() > spare_pulses - @scan.lag_ticks { @settle() }
+  } else if could_be_line(@scan, @last_marker, time) {
+    @pulses.push(passed)
   }
+}
 
-  @recent.add(passed)
-  while @recent.take_before(horizon(@scan, time)) is some(pulse) {
+// Gives this stretch the recent pulses that came before the horizon.
+fn Backlog.settle(edit self) {
+  is_kept = could_be_line(@scan, @last_marker, @latest.time)
+  until = horizon(@scan, @latest.time)
+  while @recent.take_before(until) is some(pulse) {
     if is_kept { @pulses.push(pulse) }
   }
 }

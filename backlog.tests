@@ -46,8 +46,13 @@ test "a scanner that stalls doesn't fill memory" {
 test "a mirror that runs ahead holds back only the photons within its lag" {
   var backlog = Backlog(Scan { ..one_row, lag_ticks: -50 })
   _ = backlog.end_stretch(each(start, end), 50)
-  for time in 50..=1000 { backlog.add_photon(time, 0) }
-  expect backlog.pulses.size <= 20 and backlog.recent.photon_count == 50
+  for time in 50..10_000 {
+    for _ in 0..2 { backlog.add_photon(time, 0) }
+    expect backlog.pulses.size <= 20 and backlog.recent.size() <= 50 + spare_pulses
+  }
+
+  backlog.settle()
+  expect backlog.recent.photon_count == 2 * 50
 }
 
 test "a slip of the clock spoils only its own stretch" {

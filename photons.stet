@@ -1,4 +1,5 @@
 // Sorts a scanning microscope's photon arrivals into pixels and frames.
+import hint
 import ./accumulator
 import ./backlog { Backlog }
 import ./frame { Frame, Framer, all_come_from, are_made_of, lines_in, photons_in, unflagged }
@@ -203,7 +204,7 @@ fn Builder.advance_clock(edit self, tick: Tick, edit finished: List<Frame>) {
 }
 
 // Applies each marker whose moved time the clock has reached.
-fn Builder.catch_up(edit self, edit finished: List<Frame>) {
+inline fn Builder.catch_up(edit self, edit finished: List<Frame>) {
   while @pending.first() is some(next) and next.time + @backlog.scan.lag_ticks <= @timebase.now() {
     @apply_next_marker(edit finished)
   }
@@ -232,6 +233,7 @@ fn Builder.apply_next_marker(edit self, edit finished: List<Frame>) {
     }
   }
 
+  hint.no_inline()
   TimedMarker { marker, time } = @pending.pop_front() else panic("a marker is due")
   match take @backlog.end_stretch(marker, time) {
     :drawn(whole, count) => {

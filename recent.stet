@@ -9,7 +9,9 @@ pub fn Recent.new() -> Recent { Recent {} }
 
 pub spec fn Recent.pulses(self) -> [Pulse] { @queue.into_list() }
 
-pub fn Recent.add(edit self, pulse: Pulse) {
+pub fn Recent.size(self) -> Size { @queue.size }
+
+pub inline fn Recent.add(edit self, pulse: Pulse) {
   @queue.push_back(pulse)
   @photon_count += pulse.count
 }
