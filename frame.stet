@@ -2,13 +2,13 @@
 import ./history { SeenMarker, ends_intact, position_of }
 import ./line { Line }
 import ./record { FrameCounter, Marker }
-import ./scan { Side }
+import ./scan { Scan }
 import ./timebase { Time }
 
 // One pass over the sample. It's a handle, so that a caller can't clear its flag.
 pub type Frame {
-  pub readonly width: Side,
-  pub readonly height: Side,
+  // The settings that it was built with.
+  pub readonly scan: Scan,
   // Only whole lines are stored, so a stream of stray markers can't fill memory with blank images.
   pub readonly lines: List<Line> = [],
   counter: FrameCounter,
@@ -17,7 +17,7 @@ pub type Frame {
   reached: Int,
 }
   claim every line in @lines {
-    line.pixels.size == @width and line.row < @height and 2 * line.row < @reached
+    line.pixels.size == @scan.width and line.row < @scan.height and 2 * line.row < @reached
   }
   // Each line is at least one row below the one before.
   claim every i in 0..@lines.size {
@@ -54,11 +54,11 @@ export fn Frame.whole_lines(self) -> [Line] { @lines }
 // Returns whether a row is missing, because one of its markers was lost or its timing was bad.
 export fn Frame.is_flagged(self) -> Bool {
   // **Flagged.**
-  claim result == not @has_first_rows(@height)
+  claim result == not @has_first_rows(@scan.height)
 
-  proof @first_rows_come_first(@height)
+  proof @first_rows_come_first(@scan.height)
 
-  @lines.size < @height
+  @lines.size < @scan.height
 }
 
 pub spec fn Frame.has_first_rows(self, count: Int) -> Bool {
@@ -84,16 +84,15 @@ export fn Frame.first_marker_time(self) -> Time { @start_time }
 
 // Holds the frame that's being scanned.
 pub type Framer {
-  pub readonly width: Side,
-  pub readonly height: Side,
+  pub readonly scan: Scan,
   open: Frame? = none,
   // Every marker since the stream began.
   pub readonly markers: ProofOnly<List<SeenMarker>> = proof_only([]),
 }
-  claim if @open is some(frame) { frame.width == @width and frame.height == @height }
+  claim if @open is some(frame) { identical(frame.scan, @scan) }
   // A frame is open for as long as it has markers to come.
   claim (@open is not none)
-    == (@markers.last() is some(last) and position_of(last.marker) < 2 * @height - 1)
+    == (@markers.last() is some(last) and position_of(last.marker) < 2 * @scan.height - 1)
   claim if @open is some(frame) { frame.keeps_up_with(@markers) }
 
 // Whether the frame has come as far as the last marker, and has every line so far just if it has
@@ -109,7 +108,7 @@ spec fn Frame.keeps_up_with(self, markers: [SeenMarker]) -> Bool {
     and if 2 * @lines.size >= @reached { @is_made_of(markers[first..first + 2 * @lines.size]) }
 }
 
-pub fn Framer.new(width: Side, height: Side) -> Framer { Framer { width, height } }
+pub fn Framer.new(scan: Scan) -> Framer { Framer { scan } }
 
 pub spec fn Framer.photon_count(self) -> Int {
   if @open is some(frame) { frame.photon_count() } else { 0 }
@@ -135,7 +134,9 @@ pub fn Framer.mark(
 ) {
   proved require if is_late { marker.edge == :start and marker.row > 0 }
   proved require if whole is some(line) {
-    marker.edge == :end and line.row == marker.row < @height and line.pixels.size == @width
+    marker.edge == :end
+      and line.row == marker.row < @scan.height
+      and line.pixels.size == @scan.width
   }
 
   proved require if whole is some(line) {
@@ -145,7 +146,7 @@ pub fn Framer.mark(
       and line.end_time == time
   }
 
-  claim @width == old @width and @height == old @height
+  claim identical(@scan, old @scan)
 
   // **Counted once.**
   claim photons_in(finished) + @photon_count()
@@ -164,16 +165,16 @@ pub fn Framer.mark(
 
   // **Flagged.**
   claim if old all_come_from(finished, @markers) { all_come_from(finished, @markers) }
-  claim if ends_intact(@markers, 2 * @height) {
+  claim if ends_intact(@markers, 2 * @scan.height) {
     finished.last() is some(frame)
-      and frame.is_made_of(@markers[@markers.size - 2 * @height..])
+      and frame.is_made_of(@markers[@markers.size - 2 * @scan.height..])
       and identical(unflagged(finished), old unflagged(finished) + [frame])
   } else {
     identical(unflagged(finished), old unflagged(finished))
   }
 
   // Once the scanner has left the image, any later row belongs to another pass. A late row may too.
-  is_below = marker.row >= @height
+  is_below = marker.row >= @scan.height
   if @open is some(frame) and (is_below or is_late or not frame.continues_with(marker)) {
     close(edit @open, edit finished)
   }
@@ -181,17 +182,12 @@ pub fn Framer.mark(
   @markers = proof_only(@markers + [seen])
   if is_below { return }
 
-  var frame = @open.take() else Frame {
-    width: @width,
-    height: @height,
-    counter: marker.frame,
-    start_time: time,
-    reached: 0,
-  }
+  var frame = @open.take()
+    else Frame { scan: @scan, counter: marker.frame, start_time: time, reached: 0 }
 
   frame.reached = position(marker)
   if take whole is some(line) { frame.lines.push(line) }
-  if marker.edge == :end and marker.row == @height - 1 {
+  if marker.edge == :end and marker.row == @scan.height - 1 {
     finished.push(frame)
   } else {
     @open = frame
@@ -200,7 +196,7 @@ pub fn Framer.mark(
 
 // Adds the open frame, if there is one, to `finished`, as no marker will follow.
 pub fn Framer.end_stream(edit self, edit finished: List<Frame>) {
-  claim @width == old @width and @height == old @height and @photon_count() == 0
+  claim identical(@scan, old @scan) and @photon_count() == 0
   claim photons_in(finished) == old (photons_in(finished) + @photon_count())
   claim identical(lines_in(finished), old (lines_in(finished) + @lines())) and @lines().is_empty()
   claim @markers.is_empty()

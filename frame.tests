@@ -1,9 +1,10 @@
+import ./device { two_by_two }
 import ./pixel { Pixel }
 import ./record { Row }
 
 // Sends both markers of each row to a framer that's two rows high, and returns the finished frames.
 fn frames_of(rows: [(FrameCounter, Row)]) -> List<Frame> {
-  var framer = Framer(1, 2), finished = List<Frame>()
+  var framer = Framer(Scan { ..two_by_two, width: 1 }), finished = List<Frame>()
   for index, (frame, row) in rows {
     time = 100 * index
     line = Line { row, start_time: time, end_time: time + 50, pixels: [Pixel(0, 0.0, 0)] }

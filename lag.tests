@@ -60,7 +60,7 @@ test "a late mirror's frame waits for the clock to reach its moved end" {
   expect pictures(frames) == ["whole, row 0: 105 - - 144, row 1: 204 - - 165"]
   expect frames[0].whole_lines().map(line => (line.start_time, line.end_time))
     == [(100, 140), (160, 200)]
-  expect frames[0].first_marker_time() == 100
+  expect frames[0].first_marker_time() == 100 and frames[0].scan.lag_ticks == 5
   expect builder.tally() == Tally { received: 8, placed: 4, waiting: 1, discarded }
 }
 

@@ -27,7 +27,7 @@ pub type Builder {
   // What the records have said, which only proofs see.
   history: ProofOnly<History>,
 }
-  claim @framer.width == @backlog.scan.width and @framer.height == @backlog.scan.height
+  claim identical(@framer.scan, @backlog.scan)
   // **Counted once.**
   claim @counts.received == @counts.placed + @counts.waiting + @counts.discarded.total()
   claim @counts.waiting == @backlog.photon_count
@@ -58,7 +58,7 @@ export fn Builder.new(settings: Scan) -> Builder {
     timebase: Timebase(),
     pending: Deque(),
     backlog: Backlog(settings),
-    framer: Framer(settings.width, settings.height),
+    framer: Framer(settings),
     counts: Tally {},
     history: proof_only(History { scan: settings }),
   }
@@ -82,7 +82,10 @@ export fn Builder.push(edit self, records: [u32]) -> List<Frame> {
 
   // **Flagged.** The unflagged frames are just those that lost no marker and had no bad timing.
   spec earlier = old @history.markers.size
-  claim are_made_of(unflagged(result), intact_frames(@history.markers, @framer.height, earlier))
+  claim are_made_of(
+    unflagged(result),
+    intact_frames(@history.markers, @history.scan.height, earlier),
+  )
 
   // **Every line, once.** Even a dark line in a flagged frame is returned or still held.
   claim end_times(lines_in(result) + @framer.lines())
@@ -97,7 +100,7 @@ export fn Builder.push(edit self, records: [u32]) -> List<Frame> {
     invariant all_come_from(finished, @history.markers) and earlier <= @history.markers.size
     invariant are_made_of(
       unflagged(finished),
-      intact_frames(@history.markers, @framer.height, earlier),
+      intact_frames(@history.markers, @history.scan.height, earlier),
     )
     invariant end_times(lines_in(finished) + @framer.lines())
       == old end_times(@framer.lines()) + line_ends(@history.markers[earlier..])
@@ -228,8 +231,11 @@ fn Builder.apply_next_marker(edit self, edit finished: List<Frame>) {
       + line_ends(@history.markers[old @history.markers.size..])
 
   claim every skip in 0..@history.markers.size {
-    if old are_made_of(unflagged(finished), intact_frames(@history.markers, @framer.height, skip)) {
-      are_made_of(unflagged(finished), intact_frames(@history.markers, @framer.height, skip))
+    if old are_made_of(
+      unflagged(finished),
+      intact_frames(@history.markers, @history.scan.height, skip),
+    ) {
+      are_made_of(unflagged(finished), intact_frames(@history.markers, @history.scan.height, skip))
     }
   }
 
