@@ -5,14 +5,16 @@ import ./backlog { Backlog }
 import ./frame { Frame, Framer, all_come_from, are_made_of, lines_in, photons_in, unflagged }
 import ./history { Arrival, History, intact_frames, line_ends }
 import ./line { are_true, end_times, lines_stay_true }
+import ./meter
 import ./record { Marker, Tick, decode, is_photon }
 import ./scan { Scan }
 import ./stretch { TimedMarker }
 import ./tally { Tally }
 import ./timebase { Time, Timebase }
 
-// Importing this makes its exports part of the library.
+// Importing these makes their exports part of the library.
 pub type Accumulator = accumulator.Accumulator
+pub type LagMeter = meter.LagMeter
 
 // Turns one device's stream of records into frames.
 pub type Builder {

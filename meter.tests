@@ -1,0 +1,116 @@
+import ./device { line_end, line_start, overflow, photon }
+import ./photons { Builder }
+import ./scan { Motion }
+
+const two_way = Scan {
+  width: 128,
+  height: 4,
+  motion: :linear,
+  is_bidirectional: true,
+  min_line_ticks: 1,
+  max_line_ticks: 10_000,
+  max_turnaround_ticks: 20_000,
+}
+
+// Whether a pulse gives a photon, at a place from 0 to 1 along a row.
+fn bars(x: F64, _row: Int) -> Bool { 0.04 < x < 0.1 or 0.31 < x < 0.33 or 0.6 < x < 0.77 }
+
+// Scans a frame with a mirror that really lags by `lag`. Each row has an overflow period to itself.
+fn scanned(scan: Scan, lag: Int, is_lit: fn(F64, Int) -> Bool, ticks: Int = 1600) -> Frame {
+  var records = List<(Int, u32)>()
+  for row in 0..scan.height {
+    start = 16_384 * (row + 8) + 100
+    records.push((start, line_start(start % 16_384, 0, row)))
+    records.push((start + ticks, line_end((start + ticks) % 16_384, 0, row)))
+    for tick in 0..ticks {
+      // Both run from -1 to 1 along the line.
+      time = F64(2 * tick + 1) / F64(ticks) - 1.0
+      position = if scan.motion is :sine(fill) { (time * fill.asin()).sin() / fill } else { time }
+      x = (1.0 + if scan.is_bidirectional and row % 2 == 1 { -position } else { position }) / 2.0
+      if is_lit(x, row) {
+        records.push((start + lag + tick, photon((start + lag + tick) % 16_384)))
+      }
+    }
+  }
+
+  // An overflow comes before any other record of its tick.
+  var in_order = List.filled_by(scan.height + 16, at => (16_384 * (at + 1), overflow)) + records
+  in_order.sort_by(record => record.0)
+  var builder = Builder(scan)
+  builder.push(in_order.map(record => record.1))[0]
+}
+
+fn measured(frames: [Frame]) -> Lag? {
+  var meter = LagMeter(frames[0].scan)
+  for frame in frames { meter.add(frame) }
+  meter.best_lag()
+}
+
+fn is_near(answer: Lag?, truth: Int) -> Bool { answer is some(lag) and (lag - truth).abs() <= 2 }
+
+test "the answer is the lag to set, up to a sixteenth of a line from the frame's own" {
+  motion = each(Motion.linear, Motion.sine(0.9))
+  (own, error) = (each(0, -7000), each(-100, -37, 0, 3, 100))
+  frame = scanned(Scan { ..two_way, motion, lag_ticks: own }, own + error, bars)
+  expect is_near(measured([frame]), own + error)
+}
+
+test "the search stops at the setting's limits" {
+  sign = each(1, -1)
+  frame = scanned(Scan { ..two_way, lag_ticks: sign * 99_990 }, sign * 100_020, bars)
+  expect measured([frame]) == sign * 100_000
+}
+
+test "frames are measured together, even if their lines take different times" {
+  even = scanned(two_way, 30, (x, row) => bars(x, row) and row % 2 == 0, ticks: 1550)
+  odd = scanned(two_way, 30, (x, row) => bars(x, row) and row % 2 == 1, ticks: 1650)
+  expect is_near(measured([even, odd]), 30)
+}
+
+test "there's no answer for a one-way scan, or one of a single row" {
+  scan = each(Scan { ..two_way, is_bidirectional: false }, Scan { ..two_way, height: 1 })
+  expect measured([scanned(scan, 30, bars)]) is none
+}
+
+test "there's no answer if either direction is dark" {
+  lit = each(0..3)
+  expect measured([scanned(two_way, 30, (x, row) => bars(x, row) and row % 2 == lit)]) is none
+}
+
+test "a flagged frame is refused, and has no effect on the answer" {
+  var builder = Builder(two_way), meter = LagMeter(two_way)
+  _ = builder.push([line_start(0, 0, 0), photon(9), line_end(900, 0, 0)])
+  _ = builder.push([line_start(1000, 0, 1), photon(1800), line_end(1900, 0, 1)])
+  flagged = builder.finish()[0]
+  expect meter.add(flagged) fails :flagged
+  expect meter.best_lag() is none
+
+  good = scanned(two_way, 30, bars)
+  meter.add(good)
+  expect meter.add(flagged) fails :flagged
+  expect meter.best_lag() == measured([good]) and is_near(meter.best_lag(), 30)
+}
+
+test "a frame that was built with other settings is refused" {
+  other = each(
+    Scan { ..two_way, lag_ticks: 1 },
+    Scan { ..two_way, width: 127 },
+    Scan { ..two_way, height: 5 },
+    Scan { ..two_way, motion: :sine(0.5) },
+    Scan { ..two_way, is_bidirectional: false },
+  )
+
+  var meter = LagMeter(two_way)
+  expect meter.add(scanned(other, 0, bars)) fails :other_settings
+}
+
+test "rows that agree equally at every lag keep the frames' own" {
+  scan = Scan { ..two_way, width: 1, lag_ticks: 7 }
+  expect measured([scanned(scan, 7, (_, _) => true, ticks: 1024)]) == 7
+}
+
+test "the smallest and the most crowded lines get an answer in the range" {
+  (width, ticks) = (each(1, 2, 4096), each(1, 2, 17))
+  frame = scanned(Scan { ..two_way, width, height: 2 }, 0, (x, _) => x < 0.8, ticks)
+  expect measured([frame]) is some(lag) and lag.abs() <= ticks.ceil_div(16)
+}
