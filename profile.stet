@@ -7,7 +7,7 @@ import ./scan { LineTicks, Side }
 
 // Returns how many parts a profile has. A narrow image gets several for each pixel, so that rows
 // can be slid by less than one.
-pub fn part_count(width: Side) -> Int { max(width, 1024) }
+pub fn part_count(width: Side) -> Int { max(width, 512) }
 
 // Adds a line's photons to a profile. Each pixel's are spread evenly over the ticks that it really
 // had, so an even sample leaves no pattern for the rows to agree on.

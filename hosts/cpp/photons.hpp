@@ -4,6 +4,7 @@
 
 #include <cstdint>
 #include <memory>
+#include <optional>
 #include <span>
 #include <stdexcept>
 #include <vector>
@@ -96,6 +97,7 @@ class Owned {
 inline void drop(photons_FrameList *value) { photons_drop_FrameList(value); }
 inline void drop(photons_Builder *value) { photons_drop_Builder(value); }
 inline void drop(photons_Accumulator *value) { photons_drop_Accumulator(value); }
+inline void drop(photons_LagMeter *value) { photons_drop_LagMeter(value); }
 
 }  // namespace detail
 
@@ -226,6 +228,38 @@ class Accumulator {
 
  private:
   detail::Owned<photons_Accumulator, detail::drop> sum_;
+};
+
+// Measures the mirror's lag from frames that were built with one set of settings.
+class LagMeter {
+ public:
+  explicit LagMeter(const Scan &scan)
+      : meter_([&](auto *made) {
+          photons_Scan settings = detail::c_scan(scan);
+          return photons_try_LagMeter_new(nullptr, &settings, made);
+        }) {}
+
+  // Returns false, and adds nothing, if the frame is flagged.
+  bool add(const Frame &frame) {
+    photons_NothingOrMeterRefusal result;
+    detail::check(meter_.edit([&](auto *self) {
+      return photons_try_LagMeter_add(nullptr, self, frame.c_frame(), &result);
+    }));
+
+    if (result.kind == photons_NothingOrMeterRefusal_ok) return true;
+    if (result.failed == photons_MeterRefusal_flagged) return false;
+    throw Error("the frame's settings aren't the meter's");
+  }
+
+  // The `lag_ticks` to set. It's absent unless the scan is two-way and both directions have photons.
+  std::optional<int64_t> best_lag() const {
+    photons_IntOrNone lag;
+    detail::check(photons_try_LagMeter_best_lag(nullptr, meter_.get(), &lag));
+    return lag.is_some ? std::optional(lag.value) : std::nullopt;
+  }
+
+ private:
+  detail::Owned<photons_LagMeter, detail::drop> meter_;
 };
 
 }  // namespace photons

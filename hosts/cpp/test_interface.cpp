@@ -97,6 +97,7 @@ static void bad_settings_throw() {
   scans[7].lag_ticks = 100'001;
   scans[8].lag_ticks = -100'001;
   for (const auto &scan : scans) EXPECT(throws([&] { photons::Builder builder(scan); }));
+  for (const auto &scan : scans) EXPECT(throws([&] { photons::LagMeter meter(scan); }));
   EXPECT(throws([] { photons::Accumulator sum(-1, 2); }));
 }
 
@@ -117,6 +118,14 @@ static void an_accumulator_survives_a_misuse() {
   EXPECT(sum.row(1).size() == 3);
 }
 
+static void a_meter_survives_a_misuse() {
+  photons::Scan lagging = two_by_two;
+  lagging.lag_ticks = 1;
+  photons::LagMeter meter(lagging);
+  EXPECT(throws([&] { meter.add(photons::Builder(two_by_two).push(one_frame)[0]); }));
+  EXPECT(!meter.best_lag());
+}
+
 int main() {
   a_frame_outlives_its_builder();
   a_frame_can_be_kept_for_later();
@@ -125,4 +134,5 @@ int main() {
   bad_settings_throw();
   the_longest_lags_are_accepted();
   an_accumulator_survives_a_misuse();
+  a_meter_survives_a_misuse();
 }

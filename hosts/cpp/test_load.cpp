@@ -66,6 +66,24 @@ static void the_longest_line() {
   for (const auto &pixel : photons::pixels(drawn)) EXPECT(pixel.count == 64);
 }
 
+// Each line takes 2^32 ticks, so every lag from one limit to the other is tried.
+static void the_widest_search() {
+  photons::Scan scan = largest_scan();
+  scan.height = 2;
+  std::vector<uint32_t> frame;
+  for (uint32_t row = 0; row < 2; row++) {
+    frame.push_back(line_start(0, 0, row));
+    for (int i = 0; i < 1 << 18; i++) {
+      if (i / 4096 == (row == 0 ? 20 : 43)) frame.push_back(photon(0, 0));
+      frame.push_back(overflow);
+    }
+    frame.push_back(line_end(0, 0, row));
+  }
+
+  photons::LagMeter meter(scan);
+  EXPECT(meter.add(photons::Builder(scan).push(frame).at(0)) && meter.best_lag() == 0);
+}
+
 static void a_broken_device(int64_t lag) {
   std::mt19937 random(1);
   std::function<uint32_t()> faults[] = {[] { return 0; }, [] { return ~0u; }, std::ref(random)};
@@ -119,6 +137,7 @@ static void ten_seconds_of_video(int lag) {
 int main() {
   the_largest_frame();
   the_longest_line();
+  the_widest_search();
   for (int lag : {0, 100'000, -100'000}) {
     a_broken_device(lag);
     ten_seconds_of_video(lag);
