@@ -18,5 +18,6 @@ done
 
 compile acquire
 dist/acquire dist/cells.ppm > dist/acquire.txt
+grep -qx 'The mirror lags by 40 ticks.' dist/acquire.txt
 grep -qx 'Frame 5 is flagged: it has 255 of 256 lines.' dist/acquire.txt
 grep -qx 'Accumulated 11 frames.' dist/acquire.txt

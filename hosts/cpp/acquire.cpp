@@ -1,5 +1,6 @@
-// A small acquisition program. It scans some simulated cells, adds up the good frames, and saves a
-// picture whose brightness is the sample's and whose color runs from blue to red with the delay.
+// A small acquisition program. It measures its mirror's lag on some simulated cells, scans them with
+// that lag set, and adds up the good frames. It saves a picture whose brightness is the sample's and
+// whose color runs from blue to red with the delay.
 #include <cinttypes>
 #include <cstdio>
 #include <fstream>
@@ -8,7 +9,16 @@
 #include "microscope.hpp"
 #include "photons.hpp"
 
-constexpr int side = 256, frame_count = 12;
+constexpr int side = 256, frame_count = 12, real_lag = 40;
+
+// Scans one frame with no lag set, and returns the lag to set.
+static std::optional<int64_t> measure_lag(Microscope &microscope) {
+  photons::Builder builder(microscope.scan());
+  photons::LagMeter meter(microscope.scan());
+  for (const auto &frame : builder.push(microscope.read_frame())) meter.add(frame);
+  for (const auto &frame : builder.push(microscope.read_to_end())) meter.add(frame);
+  return meter.best_lag();
+}
 
 static bool save_picture(const photons::Accumulator &sum, const char *path) {
   double brightest = 1;
@@ -38,8 +48,15 @@ int main(int argc, char **argv) {
     return 2;
   }
 
-  Microscope microscope(side, side, cells);
-  photons::Builder builder(microscope.scan());
+  Microscope microscope(side, side, cells, real_lag);
+  std::optional<int64_t> lag = measure_lag(microscope);
+  if (!lag) {
+    std::fputs("Couldn't measure the mirror's lag.\n", stderr);
+    return 1;
+  }
+  std::printf("The mirror lags by %" PRId64 " ticks.\n", *lag);
+
+  photons::Builder builder(microscope.scan(*lag));
   photons::Accumulator sum(side, side);
 
   auto accumulate = [&](const photons::Frames &frames) {
@@ -50,10 +67,13 @@ int main(int argc, char **argv) {
     }
   };
 
-  // The device loses one marker, in frame 5.
-  for (int frame = 0; frame < frame_count; frame++) {
+  // The device loses one marker, in frame 5. Frame 0 was used to measure the lag.
+  for (int frame = 1; frame <= frame_count; frame++) {
     accumulate(builder.push(microscope.read_frame(frame == 5 ? 100 : -1)));
   }
+
+  // The last frame isn't whole until the clock has reached its last marker's moved time.
+  accumulate(builder.push(microscope.read_to_end()));
   accumulate(builder.finish());
 
   photons::Tally tally = builder.tally();
