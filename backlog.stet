@@ -1,7 +1,9 @@
 // Holds the photons since the last marker's moved time, until the next marker shows where they
 // belong.
 import ./history { Photon, count_between, delay_between, none_come_later }
-import ./line { Line, Pulse, draw, in_time_order, latest_joins, sums_up }
+import ./line {
+  Line, Pulse, draw, in_time_order, latest_joins, sums_up, without_earlier, without_later,
+}
 import ./mirror { Mirror }
 import ./recent { Recent }
 import ./record { Marker }
@@ -22,10 +24,9 @@ pub type Backlog {
   pub readonly last_marker: TimedMarker? = none,
   // The time of the latest record that showed a slip of the clock.
   pub readonly last_slip: Time? = none,
-  // The pulses of this stretch before the horizon, for as long as it could still be a line.
+  // The settled pulses of this stretch, for as long as it could still be a line.
   pulses: List<Pulse> = [],
-  // The pulses from the horizon on, apart from the latest. There are none unless the lag is
-  // negative.
+  // The pulses after those, apart from the latest. There are none unless the lag is negative.
   recent: Recent = Recent(),
   // This is kept apart, since a marker may yet come on the same tick and claim it for the next
   // stretch.
@@ -37,21 +38,26 @@ pub type Backlog {
   claim every method except [end_stretch, end_stream, begin_stretch] {
     @last_marker == old @last_marker
   }
-  claim in_time_order(@pulses) and every pulse in @pulses { pulse.time < @latest.time }
+  claim if @scan.lag_ticks >= 0 { @recent.pulses().is_empty() }
+  claim in_time_order(@pulses + @recent.pulses())
+  claim every pulse in @pulses { pulse.time < horizon(@scan, @latest.time) }
+  claim every pulse in @recent.pulses() { pulse.time < @latest.time }
   claim if @last_marker is some(last) {
     began = last.time + @scan.lag_ticks
-    began <= @latest.time and every pulse in @pulses { began <= pulse.time }
+    began <= horizon(@scan, @latest.time)
+      and every pulse in @pulses + @recent.pulses() { began <= pulse.time }
   }
   claim if could_be_line(@scan, @last_marker, @latest.time) {
-    @photon_count == @pulses.sum(pulse => pulse.count) + @latest.count
+    @photon_count == @pulses.sum(pulse => pulse.count) + @recent.photon_count + @latest.count
   }
   // **Right pixel.** The pulses keep each photon's time and delay.
   claim every photon in @photons { photon.time <= @latest.time }
   claim @latest.count == count_between(@photons, @latest.time, @latest.time + 1)
   claim @latest.total_delay == delay_between(@photons, @latest.time, @latest.time + 1)
   claim if could_be_line(@scan, @last_marker, @latest.time) and @last_marker is some(last) {
-    sums_up(@pulses, @photons, last.time + @scan.lag_ticks, @latest.time)
+    sums_up(@pulses + @recent.pulses(), @photons, last.time + @scan.lag_ticks, @latest.time)
   }
+  claim sums_up(@recent.pulses(), @photons, horizon(@scan, @latest.time), @latest.time)
 
 pub fn Backlog.new(scan: Scan) -> Backlog {
   claim identical(result.scan, scan) and result.photon_count == 0 and result.photons.is_empty()
@@ -110,6 +116,11 @@ pub fn Backlog.end_stretch(edit self, marker: Marker, time: Time) -> Outcome {
 
   @move_to(time + max(@scan.lag_ticks, 0))
   @settle()
+  proof if could_be_line(@scan, @last_marker, @latest.time) and @last_marker is some(last) {
+    (from, until) = (last.time + @scan.lag_ticks, time + @scan.lag_ticks)
+    without_later(@pulses, @recent.pulses(), @photons, from, until, @latest.time)
+  }
+
   count = @photon_count - @recent.photon_count - @latest.count
   to = TimedMarker { marker, time }
   outcome: Outcome = match judge(@scan, @last_marker, to, @has_slipped()) {
@@ -139,6 +150,7 @@ pub fn Backlog.end_stream(edit self) -> (DiscardReason, Int) {
 fn Backlog.begin_stretch(edit self, from: TimedMarker?) {
   proved require if from is some(first) {
     first.time + @scan.lag_ticks == horizon(@scan, @latest.time)
+      and every pulse in @recent.pulses() { pulse.time >= horizon(@scan, @latest.time) }
   }
 
   @last_marker = from
@@ -148,13 +160,18 @@ fn Backlog.begin_stretch(edit self, from: TimedMarker?) {
 
 inline fn Backlog.move_to(edit self, time: Time) {
   require time >= @latest.time
+  claim @latest.time == time and @photon_count == old @photon_count and @photons == old @photons
+  claim @last_slip == old @last_slip and identical(@mirror, old @mirror)
+  claim identical(@scan, old @scan)
 
   if time == @latest.time { return }
 
   proof none_come_later(@photons, time, time + 1)
   proof if could_be_line(@scan, @last_marker, time) and @last_marker is some(last) {
-    latest_joins(@pulses, @latest, @photons, last.time + @scan.lag_ticks, time)
+    latest_joins(@pulses + @recent.pulses(), @latest, @photons, last.time + @scan.lag_ticks, time)
   }
+
+  proof latest_joins(@recent.pulses(), @latest, @photons, horizon(@scan, @latest.time), time)
 
   passed = replace(edit @latest, Pulse { time, count: 0, total_delay: 0 })
   if @scan.lag_ticks < 0 {
@@ -167,11 +184,22 @@ inline fn Backlog.move_to(edit self, time: Time) {
 
 // Gives this stretch the recent pulses that came before the horizon.
 fn Backlog.settle(edit self) {
+  claim identical(self, Backlog { ..old self, pulses: @pulses, recent: @recent })
+  claim every pulse in @recent.pulses() { pulse.time >= horizon(@scan, @latest.time) }
+
   is_kept = could_be_line(@scan, @last_marker, @latest.time)
   until = horizon(@scan, @latest.time)
+  spec var settled = List<Pulse>()
   while @recent.take_before(until) is some(pulse) {
+    invariant old @recent.pulses() == settled + @recent.pulses()
+    invariant every each in settled { each.time < until }
+    invariant @pulses == if is_kept { old @pulses + settled } else { old @pulses }
+
     if is_kept { @pulses.push(pulse) }
+    spec settled = settled + [pulse]
   }
+
+  proof without_earlier(settled, @recent.pulses(), @photons, until, @latest.time)
 }
 
 // Returns the earliest moved time of any marker that takes effect from now on.

@@ -29,6 +29,16 @@ pub spec data History {
 
 pub spec fn History.now(self) -> Int { 16_384 * @overflows + @tick }
 
+// Whether the pending markers and the slips are in time order, and no slip has come after both a
+// pending marker's own time and its moved time. So the latest slip tells whether any spoils a line.
+pub spec fn History.is_in_order(self) -> Bool {
+  (every i, held in @pending {
+    held.time <= @now()
+      and (every j in i..@pending.size { held.time <= @pending[j].time })
+      and every slip in @slip_times { slip <= held.time or slip < held.time + @scan.lag_ticks }
+  }) and every slip in @slip_times { slip <= @slip_times[@slip_times.size - 1] <= @now() }
+}
+
 pub spec fn History.after_all(self, records: [u32]) -> History {
   last = records.last() else return self
   @after_all(records[..records.size - 1]).after(last)

@@ -41,6 +41,7 @@ pub type Builder {
   claim @pending.size == @history.pending.size and every at, held in @pending.into_list() {
     held.marker == @history.pending[at].marker and held.time == @history.pending[at].time
   }
+  claim @history.is_in_order()
   claim match (@backlog.last_marker, @history.markers.last()) {
     (some(held), some(seen)) => held.marker == seen.marker and held.time == seen.time
     (none, none) => true
@@ -51,6 +52,25 @@ pub type Builder {
 
 // The placed photons that have left in finished frames.
 pub spec fn Builder.photons_returned(self) -> Int { @counts.placed - @framer.photon_count() }
+
+// Where a builder stood when a push began: how many markers had taken effect, how many photons had
+// been returned, and when each line of the open frame ended.
+spec data Checkpoint { markers: Int, photons: Int, line_ends: List<Int> }
+
+// Whether these are the right frames to have finished since a checkpoint. `push` explains each
+// part.
+spec fn Builder.accounts_for(self, finished: [Frame], since: Checkpoint) -> Bool {
+  0 <= since.markers <= @history.markers.size
+    and @photons_returned() == since.photons + photons_in(finished)
+    and are_true(lines_in(finished), @history, @backlog.mirror)
+    and all_come_from(finished, @history.markers)
+    and are_made_of(
+      unflagged(finished),
+      intact_frames(@history.markers, @history.scan.height, since.markers),
+    )
+    and end_times(lines_in(finished) + @framer.lines())
+      == since.line_ends + line_ends(@history.markers[since.markers..])
+}
 
 export fn Builder.new(settings: Scan) -> Builder {
   claim result.tally() == Tally {} and result.photons_returned() == 0
@@ -93,33 +113,33 @@ export fn Builder.push(edit self, records: [u32]) -> List<Frame> {
   claim end_times(lines_in(result) + @framer.lines())
     == old end_times(@framer.lines()) + line_ends(@history.markers[earlier..])
 
+  since: ProofOnly<Checkpoint> = proof_only(
+    Checkpoint {
+      markers: earlier,
+      photons: @photons_returned(),
+      line_ends: end_times(@framer.lines()),
+    }
+  )
+
   var finished = List<Frame>()
   for at, word in records {
     invariant identical(@history, (old @history).after_all(records[..at]))
     invariant @counts.received == old @counts.received + records[..at].count(is_photon)
-    invariant @photons_returned() == old @photons_returned() + photons_in(finished)
-    invariant are_true(lines_in(finished), @history, @backlog.mirror)
-    invariant all_come_from(finished, @history.markers) and earlier <= @history.markers.size
-    invariant are_made_of(
-      unflagged(finished),
-      intact_frames(@history.markers, @history.scan.height, earlier),
-    )
-    invariant end_times(lines_in(finished) + @framer.lines())
-      == old end_times(@framer.lines()) + line_ends(@history.markers[earlier..])
+    invariant @accounts_for(finished, since)
 
     spec before = @history
     match decode(word) {
       :photon(tick, delay) => {
-        @advance_clock(tick, edit finished)
+        @advance_clock(tick, edit finished, since)
         proof lines_stay_true(lines_in(finished), @history, delay, @backlog.mirror)
         @add_photon(delay)
-        prove are_true(lines_in(finished), @history, @backlog.mirror)
+        prove @accounts_for(finished, since)
       }
       :marker(tick, marker) => {
-        @advance_clock(tick, edit finished)
-        @add_marker(marker, edit finished)
+        @advance_clock(tick, edit finished, since)
+        @add_marker(marker, edit finished, since)
       }
-      :overflow => @add_overflow(edit finished)
+      :overflow => @add_overflow(edit finished, since)
     }
 
     prove identical(@history, before.after(word))
@@ -180,27 +200,49 @@ fn Builder.add_photon(edit self, delay: u16) {
   @history = proof_only(@history.with_photon(delay))
 }
 
-fn Builder.add_marker(edit self, marker: Marker, edit finished: List<Frame>) {
+fn Builder.add_marker(
+  edit self,
+  marker: Marker,
+  edit finished: List<Frame>,
+  since: ProofOnly<Checkpoint>,
+) {
+  proved require @accounts_for(finished, since)
+  claim @accounts_for(finished, since) and @counts.received == old @counts.received
+  claim identical(@history, (old @history).with_marker(marker))
+
   time = @timebase.now()
   if time + @backlog.scan.lag_ticks < @began { return }
 
   @pending.push_back(TimedMarker { marker, time })
   @history =
     proof_only(History { ..@history, pending: @history.pending + [Arrival { marker, time }] })
-  @catch_up(edit finished)
+  @catch_up(edit finished, since)
 }
 
-fn Builder.add_overflow(edit self, edit finished: List<Frame>) {
+fn Builder.add_overflow(edit self, edit finished: List<Frame>, since: ProofOnly<Checkpoint>) {
+  proved require @accounts_for(finished, since)
+  claim @accounts_for(finished, since) and @counts.received == old @counts.received
+  claim identical(@history, (old @history).with_overflow())
+
   @timebase.overflow()
   @history = proof_only(History { ..@history, overflows: @history.overflows + 1, tick: 0 })
-  @catch_up(edit finished)
+  @catch_up(edit finished, since)
 }
 
-fn Builder.advance_clock(edit self, tick: Tick, edit finished: List<Frame>) {
+fn Builder.advance_clock(
+  edit self,
+  tick: Tick,
+  edit finished: List<Frame>,
+  since: ProofOnly<Checkpoint>,
+) {
+  proved require @accounts_for(finished, since)
+  claim @accounts_for(finished, since) and @counts.received == old @counts.received
+  claim identical(@history, (old @history).at_tick(tick))
+
   has_slipped = @timebase.advance(tick)
   @history =
     proof_only(History { ..@history, overflows: @history.overflows + Int(has_slipped), tick })
-  @catch_up(edit finished)
+  @catch_up(edit finished, since)
   if not has_slipped { return }
 
   @backlog.note_slip(@timebase.now())
@@ -209,37 +251,29 @@ fn Builder.advance_clock(edit self, tick: Tick, edit finished: List<Frame>) {
 }
 
 // Applies each marker whose moved time the clock has reached.
-inline fn Builder.catch_up(edit self, edit finished: List<Frame>) {
+inline fn Builder.catch_up(edit self, edit finished: List<Frame>, since: ProofOnly<Checkpoint>) {
+  proved require @accounts_for(finished, since)
+  claim @accounts_for(finished, since) and @counts.received == old @counts.received
+  claim identical(@history, (old @history).caught_up())
+  claim @timebase == old @timebase
+  claim every held in @history.pending { held.time + @history.scan.lag_ticks > @history.now() }
+
   while @pending.first() is some(next) and next.time + @backlog.scan.lag_ticks <= @timebase.now() {
-    @apply_next_marker(edit finished)
+    invariant @accounts_for(finished, since) and @counts.received == old @counts.received
+    invariant identical(@history.caught_up(), (old @history).caught_up())
+    invariant @timebase == old @timebase
+
+    @apply_next_marker(edit finished, since)
   }
 }
 
-fn Builder.apply_next_marker(edit self, edit finished: List<Frame>) {
+fn Builder.apply_next_marker(edit self, edit finished: List<Frame>, since: ProofOnly<Checkpoint>) {
+  proved require @history.pending.first() is some(next)
+    and next.time + @history.scan.lag_ticks <= @history.now()
+  proved require @accounts_for(finished, since)
+  claim @accounts_for(finished, since) and @counts.received == old @counts.received
   claim identical(@history, (old @history).with_next_in_effect())
-  claim @counts.received == old @counts.received
-  claim @photons_returned() - photons_in(finished)
-    == old (@photons_returned() - photons_in(finished))
-  claim if old are_true(lines_in(finished), @history, @backlog.mirror) {
-    are_true(lines_in(finished), @history, @backlog.mirror)
-  }
-
-  claim if old all_come_from(finished, @history.markers) {
-    all_come_from(finished, @history.markers)
-  }
-
-  claim end_times(lines_in(finished) + @framer.lines())
-    == old end_times(lines_in(finished) + @framer.lines())
-      + line_ends(@history.markers[old @history.markers.size..])
-
-  claim every skip in 0..@history.markers.size {
-    if old are_made_of(
-      unflagged(finished),
-      intact_frames(@history.markers, @history.scan.height, skip),
-    ) {
-      are_made_of(unflagged(finished), intact_frames(@history.markers, @history.scan.height, skip))
-    }
-  }
+  claim @timebase == old @timebase
 
   hint.no_inline()
   TimedMarker { marker, time } = @pending.pop_front() else panic("a marker is due")

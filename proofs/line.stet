@@ -29,6 +29,33 @@ proof fn photons_end_at(photons: [Photon], now: Int, from: Int, until: Int) {
       + if from <= now < until { delay_between(photons, now, now + 1) } else { 0 }
 }
 
+// Pulses before a span add nothing to it.
+pub proof fn without_earlier(
+  earlier: [Pulse],
+  pulses: [Pulse],
+  photons: [Photon],
+  first: Int,
+  end: Int,
+) {
+  require sums_up(earlier + pulses, photons, first, end)
+  require every pulse in earlier { pulse.time < first }
+  claim sums_up(pulses, photons, first, end)
+}
+
+// Nor do those after it.
+pub proof fn without_later(
+  pulses: [Pulse],
+  later: [Pulse],
+  photons: [Photon],
+  first: Int,
+  cut: Int,
+  end: Int,
+) {
+  require sums_up(pulses + later, photons, first, end) and cut <= end
+  require every pulse in later { pulse.time >= cut }
+  claim sums_up(pulses, photons, first, cut)
+}
+
 // A photon that comes after some lines have ended changes none of them.
 pub proof fn lines_stay_true(lines: [Line], history: History, delay: Int, mirror: Mirror) {
   require are_true(lines, history, mirror)
