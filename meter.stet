@@ -5,6 +5,7 @@ import ./line { Line }
 import ./mirror { Mirror }
 import ./profile { add_line, part_count, smoothed }
 import ./scan { Lag, Scan, max_lag }
+import ./timebase { Time }
 
 pub type MeterRefusal = flagged | other_settings
 
@@ -16,11 +17,12 @@ pub type LagMeter {
   profiles: List<List<F64>>,
   // The number of lines, and their total time.
   lines: Int = 0,
-  ticks: Int = 0,
+  ticks: Time = 0,
   even_row_photons: Int = 0,
   odd_row_photons: Int = 0,
 }
   claim if @scan.height == 1 { @odd_row_photons == 0 }
+  claim @lines > 0 or (@lines == 0 and @even_row_photons == 0)
 
 // Takes the settings that the frames were built with.
 export fn LagMeter.new(settings: Scan) -> LagMeter {
@@ -69,6 +71,9 @@ export fn LagMeter.best_lag(self) -> Lag? {
       or @scan.height == 1
       or @even_row_photons == 0
       or @odd_row_photons == 0)
+  claim if result is some(lag) {
+    (lag - @scan.lag_ticks).abs() <= @ticks.ceil_div(16 * @lines)
+  }
 
   if not @scan.is_bidirectional or @even_row_photons == 0 or @odd_row_photons == 0 { return none }
 
