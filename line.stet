@@ -110,13 +110,19 @@ pub fn draw(mirror: Mirror, sweep: Sweep, pulses: [Pulse]) -> Line {
   pixels.reserve(mirror.width)
   for step in 0..mirror.width {
     invariant pixels.size == step and from == sweep.time_of(mirror, step)
+
+    // The pulses before `from` are used up.
     invariant splits_at(pulses, next, from)
     invariant pixels.sum(pixel => pixel.count) == pulses[..next].sum(pulse => pulse.count)
+
+    // Each pixel so far has just the pulses of its own share of the time.
     invariant every done in 0..step {
       holds_span(pixels[done], pulses, sweep.time_of(mirror, done), sweep.time_of(mirror, done + 1))
     }
 
     until = sweep.time_of(mirror, step + 1)
+
+    // No share ends before it begins.
     proof mirror.steps_are_in_order(step, sweep.duration)
     (count, total_delay) = gather(pulses, edit next, proof_only(from), until)
 

@@ -127,22 +127,7 @@ export fn Builder.push(edit self, records: [u32]) -> List<Frame> {
     invariant @counts.received == old @counts.received + records[..at].count(is_photon)
     invariant @accounts_for(finished, since)
 
-    spec before = @history
-    match decode(word) {
-      :photon(tick, delay) => {
-        @advance_clock(tick, edit finished, since)
-        proof lines_stay_true(lines_in(finished), @history, delay, @backlog.mirror)
-        @add_photon(delay)
-        prove @accounts_for(finished, since)
-      }
-      :marker(tick, marker) => {
-        @advance_clock(tick, edit finished, since)
-        @add_marker(marker, edit finished, since)
-      }
-      :overflow => @add_overflow(edit finished, since)
-    }
-
-    prove identical(@history, before.after(word))
+    @add_record(word, edit finished, since)
   }
 
   finished
@@ -188,6 +173,32 @@ export fn Builder.tally(self) -> Tally {
   claim result.clock_slips == @history.slips
 
   @counts
+}
+
+inline fn Builder.add_record(
+  edit self,
+  word: u32,
+  edit finished: List<Frame>,
+  since: ProofOnly<Checkpoint>,
+) {
+  proved require @accounts_for(finished, since)
+  claim @accounts_for(finished, since)
+  claim @counts.received == old @counts.received + if is_photon(word) { 1 } else { 0 }
+  claim identical(@history, (old @history).after(word))
+
+  match decode(word) {
+    :photon(tick, delay) => {
+      @advance_clock(tick, edit finished, since)
+      proof lines_stay_true(lines_in(finished), @history, delay, @backlog.mirror)
+      @add_photon(delay)
+      prove @accounts_for(finished, since)
+    }
+    :marker(tick, marker) => {
+      @advance_clock(tick, edit finished, since)
+      @add_marker(marker, edit finished, since)
+    }
+    :overflow => @add_overflow(edit finished, since)
+  }
 }
 
 fn Builder.add_photon(edit self, delay: u16) {
