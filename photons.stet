@@ -1,5 +1,4 @@
 // Sorts a scanning microscope's photon arrivals into pixels and frames.
-import hint
 import ./accumulator
 import ./backlog { Backlog }
 import ./frame { Frame, Framer, all_come_from, are_made_of, lines_in, photons_in, unflagged }
@@ -286,7 +285,6 @@ fn Builder.apply_next_marker(edit self, edit finished: List<Frame>, since: Proof
   claim identical(@history, (old @history).with_next_in_effect())
   claim @timebase == old @timebase
 
-  hint.no_inline()
   TimedMarker { marker, time } = @pending.pop_front() else panic("a marker is due")
   match take @backlog.end_stretch(marker, time) {
     :drawn(whole, count) => {
