@@ -19,16 +19,11 @@ A marker's *moved time* is its own time plus the scan's lag.
 - Each line marker carries its row and a frame counter, since there's no frame marker.
 - The moved markers bracket just the imaged part of a sweep. Everything from a line's moved end to
   the next line's moved start is turnaround.
-- Every frame must begin with a sweep from left to right. A two-way scanner that sweeps an odd number
-  of rows, and doesn't skip a sweep, has every other frame mirrored and unflagged.
+- A two-way scanner that sweeps an odd number of rows has to skip a sweep, so that each frame begins
+  from left to right. Otherwise every other frame is mirrored and unflagged.
 - A pixel's count is exact, and its brightness is corrected along its line but not between lines. On
   an even sample, a line of 3,700 ticks is 9% brighter than one of 3,400.
-- The lag is a whole number of ticks from -100,000 to 100,000, and 0 if it's left out. Lines and
-  frames report their markers' own times, and the three time limits apply to those.
-- A marker takes effect once it has arrived and any record has brought the clock to its moved time.
-  Photons wait for the marker after them to take effect, and a frame for the one that closes it.
-- A marker counts as never having arrived if it hasn't taken effect at `finish`, or if its moved time
-  is before 0 or before the clock's time at the last `finish`. Its record still moves the clock.
+- A marker that counts as never having arrived still moves the clock, and can show a slip.
 - A line includes the tick of its moved start and not that of its moved end, whichever record came
   first. A tick belongs to the pixel that the laser is on halfway through it.
 - A line with fewer ticks than pixels leaves some pixels with no pulse, and they stay dark. With a
@@ -55,8 +50,7 @@ A marker's *moved time* is its own time plus the scan's lag.
 - Records may follow `finish`, but no line or frame reaches across it. The clock and the tally carry
   on, so a device whose clock restarts needs a new Builder.
 - An accumulated pixel's count and brightness are sums, and its average is over all its photons.
-- A measured lag is the one to set, and not a correction: the whole number of ticks at which
-  neighboring rows agree best. It's sought at least a sixteenth of a line's time to either side of
-  the frames' own lag, within the setting's limits. Measuring changes no frame or tally.
-- Frames that are measured together must have been built with the same settings. There's no answer
-  if the scan is one-way or has one row, or if either direction has no photons.
+- With a lag, an overflow record that's lost unseen just outside a line's markers can put other
+  photons in that line, despite rules 2 and 5. The records of such a loss look like a good scan's.
+- Frames that are measured together must match in every setting, even the time limits. If several
+  lags agree equally well, the answer is the one nearest the frames' own.

@@ -12,7 +12,8 @@ brightness and an average delay for each pixel, and a tally of where every photo
     c++ -std=c++20 -O2 -Iout hosts/cpp/acquire.cpp out/rt.o out/try.o out/libphotons.a -pthread -o out/acquire
     out/acquire out/cells.ppm
 
-The demo scans simulated cells, loses one marker on the way, prints the tally and saves a picture.
+The demo measures its mirror's lag on simulated cells, and scans them with that lag set. It loses
+one marker on the way, prints the lag and the tally, and saves a picture.
 
 ## Call it
 
@@ -27,6 +28,7 @@ photons::Builder builder({
     .min_line_ticks = 3400,         // a line outside these times is discarded
     .max_line_ticks = 3700,         // at most 2^32
     .max_turnaround_ticks = 1700,   // a longer gap between two rows flags the frame
+    .lag_ticks = 40,                // -100,000 to 100,000, and 0 if it's left out
 });
 photons::Accumulator sum(512, 512);
 
@@ -41,24 +43,27 @@ for (std::vector<uint32_t> records; read_device(records);) use(builder.push(reco
 use(builder.finish());
 ```
 
+- Every frame must begin with a sweep from left to right. Otherwise it's mirrored, and not flagged.
 - `sine(fill)` is a resonant mirror. `fill` is the part of its whole swing, by distance, that lies
   between a line's markers: at least 0.01, and less than 1.
 - Set the three time limits close to your scanner's real times. Some losses show only as a time
   that's wrong: markers that are lost for exactly 16 frames or across a restart, and an overflow
-  record that's lost in the dark. The last is always caught if the line's limits are less than
-  16,384 apart. There's no limit on a pause between frames.
+  record that's lost in the dark. Between a line's markers, the last is always caught if the line's
+  limits are less than 16,384 apart. There's no limit on a pause between frames.
 - A pixel has `count`, `brightness`, `total_delay` and `mean_delay`, which is absent if the count is
   0. Brightness is the count corrected for the pixel's share of its line's laser pulses, so an even
   sample looks even along a line, as long as every pixel gets a pulse. A line that takes longer is
   brighter. `sum.row(y)` gives the accumulated pixels.
-- A frame is returned when its last line ends. If it lacks a row, `photons::is_flagged(frame)` is
-  true, and it has only the lines that arrived whole.
+- A frame is returned when the marker that closes it takes effect, which is at once unless the lag
+  is positive. If it lacks a row, `photons::is_flagged(frame)` is true, and it has only the lines
+  that arrived whole.
 - You can copy a frame or a line, and keep it for as long as you like. It holds on to the memory of
   all the frames that the same call returned. `lines`, `pixels` and `row` return spans, which are
   views of the object that they came from.
 - A bad setting throws `photons::Error`. Use each object from one thread at a time.
 
-`builder.tally()` counts each photon as `placed`, as `waiting` for the next marker, or as discarded:
+`builder.tally()` counts each photon as `placed`, as `waiting` for the marker after it to take
+effect, or as discarded:
 
 | Reason | The photon came |
 |-|-|
@@ -66,6 +71,47 @@ use(builder.finish());
 | `missing_marker` | beside a marker that never arrived |
 | `bad_timing` | in a line that was too short or too long or lost an overflow record, or in a turnaround that was too long |
 | `outside_scan` | before the first line, after the last, or in a row below the image |
+
+## A mirror that lags
+
+A real mirror runs behind or ahead of its markers, and a two-way scan then looks combed. Set
+`lag_ticks` to how far behind it is, or to a negative number if it's ahead. It may be longer than a
+turnaround or a line.
+
+- A marker's *moved time* is its own time plus the lag. A line has the photons from its moved start
+  up to, but not including, its moved end, and the discard reasons go by moved times too. Lines and
+  frames report their markers' own times, and the three limits apply to those.
+- A marker takes effect once it has arrived and any record has brought the clock to its moved time.
+- **To stop a scan without losing its last frame,** stop the scanner but leave the device recording.
+  Keep pushing until that frame comes back, and only then call `finish`. Even in the dark, that's no
+  later than the first overflow record once the lag has passed. A marker that hasn't taken effect at
+  `finish` counts as never having arrived, so its frame is flagged.
+- So does a marker whose moved time is before 0, or before the clock's time at the last `finish`.
+  With a negative lag, start recording at least that long before the first line.
+- A lost overflow record that shows between a marker's own and moved times spoils that marker's
+  line.
+
+### Measuring it
+
+```cpp
+photons::LagMeter meter(scan);        // the settings that the frames were built with
+for (const auto &frame : frames) {
+  if (!meter.add(frame)) puts("A flagged frame was kept out.");
+}
+if (std::optional<int64_t> lag = meter.best_lag()) scan.lag_ticks = *lag;   // for a new Builder
+```
+
+- The answer is the lag to set, and not a correction: the whole number of ticks at which neighboring
+  rows agree best. More frames help with a dim sample. The lag drifts as the mirror warms up, so use
+  a new meter each time. A frame with other settings throws.
+- **The range that's searched** is a sixteenth of the lines' average time, rounded up, to either
+  side of the frames' own lag, and within the setting's limits. That's 238 ticks for lines of 3,800.
+  If the answer is at the end of the range, set it and measure again.
+- There's no answer if the scan is one-way or has one row, or if either direction has no photons, as
+  when no frame was added.
+- **A sample without features can't settle the lag.** You still get an answer, but it means nothing.
+  Use one with sharp edges that cross the rows, and not a smooth gradient or a pattern that repeats
+  within a quarter of a line.
 
 ## The records
 
@@ -80,21 +126,25 @@ Each is a `uint32_t`, and they come in time order. A tick is one laser pulse.
 
 ## How far to trust it
 
-**Proved,** for any records and any order of `push` and `finish`, from the packed words to the
-returned frames. history.stet says what the claims take the records to mean.
+**Proved,** for any lag, any records and any order of `push` and `finish`, from the packed words to
+the returned frames. history.stet says what the claims take the records to mean.
 - Every photon that's pushed is in one pixel, under one discard reason, or still waiting. After
   `finish`, none is waiting, and the pixels of the returned frames hold all that were placed.
-- A line is drawn exactly when a start marker is followed by the end marker of the same row and frame
-  counter, in a row of the image, with a time inside your limits, and with no slip of the clock or
-  `finish` between them. It's returned once, with those markers' times, in a frame that has their
-  counter.
-- Each pixel of a line has the count, total delay and average of just the photons in its share of the
-  line's time, from the right on a backward line. The shares lie between the two markers, so no
-  photon comes from a turnaround. With a linear mirror they're equal, to the nearest tick.
+- A marker takes effect as soon as it has arrived and the clock has reached its moved time, unless
+  that's before 0 or the last `finish`. The points below are about the markers that took effect.
+- A line is drawn exactly when a start marker is followed by the end marker of the same row and
+  frame counter, in a row of the image, with a time inside your limits, with no `finish` between
+  them, and with no slip of the clock between them or strictly within the span of their own and
+  moved times. It's returned once, after the clock has reached its moved end, with those markers'
+  own times, in a frame that has their counter.
+- Each pixel of a line has the count, total delay and average of just the photons in its share of
+  the line's time, from the right on a backward line. The shares lie between the two markers' moved
+  times, so no photon comes from a turnaround if the lag is right. With a linear mirror they're
+  equal, to the nearest tick.
 - A frame is flagged exactly when it lacks a row. An unflagged frame is made of every row's two
   markers, which arrived in order, with one counter, no other marker among them and no turnaround
-  over your limit. Each such run of markers whose lines are all drawn gives one unflagged frame, from
-  the `push` that completes it.
+  over your limit. Each such run of markers whose lines are all drawn gives one unflagged frame,
+  from the `push` that completes it.
 - `clock_slips` is the number of times that a tick went back.
 - Between two markers, the reason is `missing_marker` exactly when no scanner with at least your
   number of rows would send one after the other. Otherwise it's `turnaround` after a line's end,
@@ -102,29 +152,42 @@ returned frames. history.stet says what the claims take the records to mean.
   `bad_timing`.
 - An accumulator starts dark. It refuses a flagged frame and stays unchanged. It adds the counts,
   delays and brightness of any other frame of its size, and keeps each average true to its totals.
+- A meter refuses just the frames that are flagged or have other settings, and then stays unchanged.
+  It has no answer exactly when the scan is one-way or has one row, or its even or its odd rows have
+  had no photons. An answer is within the range that's searched.
 
 **Where the proofs stop.** They're about the records that arrived, and about calls that return.
 - A loss that leaves no trace isn't seen. If the markers resume at the same place in a later pass,
   with the same counter, only your time limits keep the two passes apart. That can fail if they're
   loose, or if the overflow records were lost too. A lost overflow record that makes no tick go back
   leaves later times too early, and misplaces its line's photons if `min_line_ticks` lets that by.
+  With a lag, one that's lost just outside a line's markers can put other photons in the line too,
+  and no limit catches that. It takes 16,384 ticks without a record.
 - They take a resonant mirror's shares as given, and say nothing of a line's brightness.
 - They don't say where one flagged frame ends and the next begins, or that a flagged frame with no
   lines is returned at all.
 
-**Only tested:** a resonant mirror's shares, a line's brightness, how flagged frames are cut, a
-frame's start time, the discard reason at either end of a stream, that each reason reaches its own
-field of the tally, that buffer boundaries change nothing, and the C++ code. A plain model checks all
-but the last, on scans that lose or repeat markers, send stray ones, lose overflow records and whole
-frames, restart, wrap the frame counter, run below the image and go on after `finish`. Another test
-checks the flags against what a scanner really did, through outages and restarts of any length. The
-C++ tests use a simulated resonant microscope.
+**Only tested:** that a measured lag is the one where the rows agree best, and near the true one. On
+one 256 × 256 frame of the demo's cells it's within 2 ticks. Also a resonant mirror's shares, a
+line's brightness, how flagged frames are cut, a frame's start time, the discard reason at either
+end of a stream, that each reason reaches its own field of the tally, that photons leave `waiting`
+just when the marker after them takes effect, that buffer boundaries change nothing, and the C++
+code. A plain model checks all but the measuring and the C++ code, with and without a lag, on scans
+that lose or repeat markers, send stray ones, lose overflow records and whole frames, restart, wrap
+the frame counter, run below the image and go on after `finish`. Another test checks the flags
+against what a scanner really did, through outages and restarts of any length. The C++ tests use a
+simulated resonant microscope.
 
-**Checked at run time:** the settings, that the mirror's pixel boundaries and the rebuilt times are
-in order, a few indexes, and that no count or time outgrows 64 bits, which takes more than 10^14
-records. If such a check fails in `push` or `add`, or memory runs out there, the call throws and that
-object is lost.
+**Checked at run time:** the settings, that the mirror's pixel boundaries and the rebuilt and moved
+times are in order, a few indexes, and that no count or time outgrows 64 bits, which takes more than
+10^14 records. If such a check fails in `push` or `add`, or memory runs out there, the call throws
+and that object is lost.
 
-On one core of a test machine, 10 s of 512 × 512 video with 205 million photons took 4 s to build and
-accumulate. A frame or an accumulator takes 40 bytes a pixel, and a line that's still being scanned
-takes 24 for each pulse that had photons.
+On one core of a test machine, 10 s of 512 × 512 video with 205 million photons took 4 to 5 s to
+build and accumulate, and a second more with a negative lag. Measuring the lag took 0.1 s at 512 ×
+512, and 25 s at 4096 × 4096.
+
+A frame or an accumulator takes 40 bytes a pixel, and a meter takes 8, or 4 KB a row if that's more.
+A line that's still being scanned takes 24 for each pulse that had photons. A negative lag also
+holds the pulses within it. A positive one holds each marker until it takes effect, so a device that
+sends markers while its clock is stuck uses more and more memory until `finish`.
