@@ -85,7 +85,7 @@ turnaround or a line.
 - **To stop a scan without losing its last frame,** stop the scanner but leave the device recording.
   Keep pushing until that frame comes back, and only then call `finish`. Even in the dark, that's no
   later than the first overflow record once the lag has passed. A marker that hasn't taken effect at
-  `finish` counts as never having arrived, so its frame is flagged.
+  `finish` counts as never having arrived, so its frame is flagged or lost.
 - So does a marker whose moved time is before 0, or before the clock's time at the last `finish`.
   With a negative lag, start recording at least that long before the first line.
 - A lost overflow record that shows between a marker's own and moved times spoils that marker's
