@@ -1,7 +1,10 @@
 # Notes
 
 ## Open questions
-None.
+- What should binning do with a block that lacks some of its rows? The ticket bins any frame, but has
+  no flagged case. For now the block keeps the rows that arrived, so no photon is lost (rule 1), and
+  the binned frame stays flagged (rules 3 and 4). Such a line looks dimmer. The other choice is to
+  leave it out, with its photons.
 
 ## Rules that must always hold
 A marker's *moved time* is its own time plus the scan's lag.
@@ -9,11 +12,13 @@ A marker's *moved time* is its own time plus the scan's lag.
 2. Photons caught while the mirror turns around never enter the image. A photon enters it only from
    between its own line's moved start and moved end.
 3. A frame with a missing line marker is flagged. Every line of an unflagged frame was seen to its
-   moved end.
+   moved end. Binning neither sets nor clears the flag.
 4. A flagged frame is kept out of accumulated images, and has no effect on a measured lag.
 5. A photon lands in the pixel that the laser was on, whatever the mirror's speed and direction, and
    its delay goes into that pixel's average.
 6. The frames and the tally don't depend on how the stream was cut into buffers.
+7. A binned pixel holds just the photons of its block, and each weighs the same in its average delay.
+8. Binning changes neither the frame that it's given nor the tally.
 
 ## Other rules
 - Each line marker carries its row and a frame counter, since there's no frame marker.
@@ -54,3 +59,5 @@ A marker's *moved time* is its own time plus the scan's lag.
   photons in that line, despite rules 2 and 5. The records of such a loss look like a good scan's.
 - Frames that are measured together must match in every setting, even the time limits. If several
   lags agree equally well, the answer is the one nearest the frames' own.
+- A flagged frame is refused as flagged, even if it's also binned, the wrong size or from other
+  settings. So in C++ `add` returns false for it, and doesn't throw.
