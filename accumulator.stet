@@ -24,10 +24,7 @@ export fn Accumulator.new(width: Side, height: Side) -> Accumulator {
 // Adds a frame to the image. If the frame is refused, nothing changes.
 export fn Accumulator.add(edit self, frame: Frame) fails Refusal {
   // **Kept out.** No part of a frame that lacks a row gets in.
-  claim succeeds
-    == (frame.has_first_rows(frame.scan.height)
-      and frame.scan.width == @width
-      and frame.scan.height == @rows.size)
+  claim succeeds == (frame.is_whole() and frame.width == @width and frame.height == @rows.size)
   claim if fails { identical(self, old self) }
 
   // All of any other frame does.
@@ -38,7 +35,7 @@ export fn Accumulator.add(edit self, frame: Frame) fails Refusal {
   }
 
   if frame.is_flagged() { fail :flagged }
-  if frame.scan.width != @width or frame.scan.height != @rows.size { fail :wrong_size }
+  if frame.width != @width or frame.height != @rows.size { fail :wrong_size }
 
   for at, line in frame.lines {
     invariant every i, each in frame.lines {

@@ -1,14 +1,20 @@
 // Gathers lines into frames.
+import ./binning { bin_lines }
 import ./history { SeenMarker, ends_intact, position_of }
 import ./line { Line }
 import ./record { FrameCounter, Marker }
-import ./scan { Scan }
+import ./scan { Scan, Side }
 import ./timebase { Time }
 
 // One pass over the sample. It's a handle, so that a caller can't clear its flag.
 pub type Frame {
   // The settings that it was built with.
   pub readonly scan: Scan,
+  // Its size in pixels, which is the scan's unless it's been binned.
+  pub readonly width: Side,
+  pub readonly height: Side,
+  // Whether it was binned from a flagged frame. It may then have every row, but not all of each.
+  pub readonly inherits_flag: Bool = false,
   // Only whole lines are stored, so a stream of stray markers can't fill memory with blank images.
   pub readonly lines: List<Line> = [],
   counter: FrameCounter,
@@ -17,12 +23,13 @@ pub type Frame {
   reached: Int,
 }
   claim every line in @lines {
-    line.pixels.size == @scan.width and line.row < @scan.height and 2 * line.row < @reached
+    line.pixels.size == @width and line.row < @height and 2 * line.row < @reached
   }
   // Each line is at least one row below the one before.
   claim every i in 0..@lines.size {
     every j in i..@lines.size { @lines[j].row - @lines[i].row >= j - i }
   }
+  claim if @inherits_flag { @is_binned() }
 
 pub spec fn Frame.photon_count(self) -> Int { @lines.sum(line => line.photon_count()) }
 
@@ -35,9 +42,9 @@ spec fn Frame.is_between(self, line: Line, start: SeenMarker, end: SeenMarker) -
     and end.ends_line
 }
 
-// Whether each line runs from one of the markers to the very next.
+// Whether the frame is as it was scanned, and each line runs from one of the markers to the next.
 pub spec fn Frame.comes_from(self, markers: [SeenMarker]) -> Bool {
-  every line in @lines {
+  not @is_binned() and every line in @lines {
     any at in 1..markers.size { @is_between(line, markers[at - 1], markers[at]) }
   }
 }
@@ -48,18 +55,23 @@ pub spec fn Frame.is_made_of(self, markers: [SeenMarker]) -> Bool {
     and every row, line in @lines { @is_between(line, markers[2 * row], markers[2 * row + 1]) }
 }
 
-// Returns the lines that arrived whole, from top to bottom. Only a flagged frame lacks any.
+// Returns the lines that arrived whole, from top to bottom. Only a flagged frame lacks any. A
+// binned line is the sum of those that its rows had.
 export fn Frame.whole_lines(self) -> [Line] { @lines }
 
-// Returns whether a row is missing, because one of its markers was lost or its timing was bad.
+// Returns whether a row of the scan is missing, because one of its markers was lost or its timing
+// was bad.
 export fn Frame.is_flagged(self) -> Bool {
   // **Flagged.**
-  claim result == not @has_first_rows(@scan.height)
+  claim result == not @is_whole()
 
-  proof @first_rows_come_first(@scan.height)
+  proof @first_rows_come_first(@height)
 
-  @lines.size < @scan.height
+  @inherits_flag or @lines.size < @height
 }
+
+// Whether it has every row, as did any frame that it was binned from.
+pub spec fn Frame.is_whole(self) -> Bool { @has_first_rows(@height) and not @inherits_flag }
 
 pub spec fn Frame.has_first_rows(self, count: Int) -> Bool {
   every row in 0..count {
@@ -81,6 +93,27 @@ export fn Frame.scanner_counter(self) -> FrameCounter { @counter }
 
 // Returns the time of the frame's first marker, in laser pulses since the device's clock started.
 export fn Frame.first_marker_time(self) -> Time { @start_time }
+
+// Returns a new frame, in which each block of `factor` by `factor` pixels is one pixel.
+export fn Frame.binned(self, factor: Int) -> Frame {
+  require factor >= 1, "a binning factor must be at least 1"
+  require @width % factor == 0 and @height % factor == 0,
+    "a binning factor must divide both the width and the height"
+
+  if factor == 1 { return self }
+
+  width = @width / factor
+  Frame {
+    ..self,
+    width,
+    height: @height / factor,
+    inherits_flag: @is_flagged(),
+    lines: bin_lines(@lines, width, factor),
+  }
+}
+
+// Returns whether it's been binned by more than 1.
+pub fn Frame.is_binned(self) -> Bool { @width != @scan.width or @height != @scan.height }
 
 // Holds the frame that's being scanned.
 pub type Framer {
@@ -182,8 +215,14 @@ pub fn Framer.mark(
   @markers = proof_only(@markers + [seen])
   if is_below { return }
 
-  var frame = @open.take()
-    else Frame { scan: @scan, counter: marker.frame, start_time: time, reached: 0 }
+  var frame = @open.take() else Frame {
+    scan: @scan,
+    width: @scan.width,
+    height: @scan.height,
+    counter: marker.frame,
+    start_time: time,
+    reached: 0,
+  }
 
   frame.reached = position(marker)
   if take whole is some(line) { frame.lines.push(line) }

@@ -39,7 +39,7 @@ export fn LagMeter.new(settings: Scan) -> LagMeter {
 // Adds a frame to the measurement. If the frame is refused, nothing changes.
 export fn LagMeter.add(edit self, frame: Frame) fails MeterRefusal {
   // **Kept out.** A frame that lacks a row has no effect on the answer.
-  claim succeeds == (frame.has_first_rows(frame.scan.height) and frame.scan == @scan)
+  claim succeeds == (frame.is_whole() and frame.scan == @scan and not frame.is_binned())
   claim if fails { identical(self, old self) }
 
   claim identical(@scan, old @scan)
@@ -51,7 +51,9 @@ export fn LagMeter.add(edit self, frame: Frame) fails MeterRefusal {
   }
 
   if frame.is_flagged() { fail :flagged }
-  if frame.scan != @scan { fail :other_settings }
+
+  // Binning mixes the two directions.
+  if frame.scan != @scan or frame.is_binned() { fail :other_settings }
 
   for line in frame.lines {
     add_line(edit @profiles[line.row], line, @mirror, @scan.is_backward(line.row))
