@@ -154,3 +154,69 @@ test "a flagged frame stays flagged and is kept out, however it's binned" {
   expect sum.add(binned) fails :flagged
   expect meter.add(binned) fails :flagged
 }
+
+type Blocks = Int where 1 <= it <= 3
+type Factor = Int where 1 <= it <= 5
+
+// A row's photons, as ticks into its line and delays.
+data Swept { is_lost: Bool, photons: List<(u8, u16)> }
+
+// Scans a frame with a resonant mirror, so that brightness and count differ. Rows past the end of
+// `rows` repeat them.
+fn resonant(width: Side, height: Side, rows: [Swept]) -> Frame {
+  var words = List<u32>()
+  for row in 0..height {
+    swept = if rows.is_empty() {
+      Swept { is_lost: false, photons: [] }
+    } else {
+      rows[row % rows.size]
+    }
+
+    if not swept.is_lost { words.push(line_start(0, 0, row)) }
+    for (tick, delay) in swept.photons.sorted() { words.push(photon(tick, delay)) }
+    words += [line_end(256 + row, 0, row), overflow]
+  }
+
+  var builder = Builder(Scan {
+    ..four_by_four,
+    width,
+    height,
+    motion: :sine(0.9),
+    max_line_ticks: 1000,
+    max_turnaround_ticks: 16_384,
+  })
+
+  builder.push(words)[0]
+}
+
+test "binning matches adding the blocks up by hand" (
+  across: Blocks,
+  down: Blocks,
+  factor: Factor,
+  rows: List<Swept>,
+) {
+  frame = resonant(across * factor, down * factor, rows)
+  binned = frame.binned(factor)
+  expect binned.is_flagged() == frame.is_flagged()
+  expect binned.width == across and binned.height == down
+
+  var next = 0
+  for row in 0..down {
+    parts = frame.whole_lines().filter(line => row * factor <= line.row < (row + 1) * factor)
+    if parts.is_empty() { continue }
+
+    line = binned.whole_lines()[next]
+    next += 1
+    expect line.row == row and line.pixels.size == across
+    expect line.start_time == parts[0].start_time and line.end_time == parts.last()?.end_time
+    for x, pixel in line.pixels {
+      block = parts.flat_map(part => part.pixels.chunks(factor).list()[x])
+      (count, total_delay) = (block.sum(each => each.count), block.sum(each => each.total_delay))
+      expect pixel.count == count and pixel.total_delay == total_delay
+      expect pixel.mean_delay == if count == 0 { none } else { some(F64(total_delay) / F64(count)) }
+      expect (pixel.brightness - block.map(each => each.brightness).sum()).abs() < 1e-9
+    }
+  }
+
+  expect binned.whole_lines().size == next
+}
