@@ -3,6 +3,8 @@
 #include <cstdio>
 #include <cstdlib>
 
+#include "photons.hpp"
+
 #define EXPECT(condition)                                                \
   do {                                                                   \
     if (!(condition)) {                                                  \
@@ -10,3 +12,13 @@
       std::exit(1);                                                      \
     }                                                                    \
   } while (false)
+
+template <typename Call>
+bool throws(Call call) {
+  try {
+    call();
+  } catch (const photons::Error &) {
+    return true;
+  }
+  return false;
+}

@@ -94,6 +94,7 @@ class Owned {
   std::unique_ptr<T, Drop> value_;
 };
 
+inline void drop(photons_Frame *value) { photons_drop_Frame(value); }
 inline void drop(photons_FrameList *value) { photons_drop_FrameList(value); }
 inline void drop(photons_Builder *value) { photons_drop_Builder(value); }
 inline void drop(photons_Accumulator *value) { photons_drop_Accumulator(value); }
@@ -125,6 +126,7 @@ class Frame {
  private:
   friend class Builder;
   friend std::span<const Line> lines(const Frame &);
+  friend Frame binned(const Frame &, int64_t);
 
   explicit Frame(std::shared_ptr<const photons_Frame> frame) : frame_(frame) {
     photons_LineSlice whole = photons_Frame_whole_lines(c_frame());
@@ -157,6 +159,15 @@ inline std::span<const Line> lines(const Frame &frame) { return frame.lines_; }
 inline std::span<const Pixel> pixels(const Line &line) {
   const photons_PixelList &list = detail::usable(line.line_.get())->pixels;
   return {list.data, list.size};
+}
+
+// Returns a new frame, in which each block of `factor` by `factor` pixels is one pixel. It throws
+// unless the factor is at least 1 and divides both the width and the height.
+[[nodiscard]] inline Frame binned(const Frame &frame, int64_t factor) {
+  auto owner = std::make_shared<detail::Owned<photons_Frame, detail::drop>>([&](auto *made) {
+    return photons_try_Frame_binned(nullptr, frame.c_frame(), factor, made);
+  });
+  return Frame({owner, owner->get()});
 }
 
 class Builder {

@@ -25,16 +25,6 @@ static const std::vector<uint32_t> one_frame = {
     line_start(40, 5, 1), photon(41, 300), line_end(60, 5, 1),
 };
 
-template <typename Call>
-static bool throws(Call call) {
-  try {
-    call();
-  } catch (const photons::Error &) {
-    return true;
-  }
-  return false;
-}
-
 static void a_frame_outlives_its_builder() {
   photons::Frames frames = photons::Builder(two_by_two).push(one_frame);
   EXPECT(frames.size() == 1);

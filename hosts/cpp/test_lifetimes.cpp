@@ -96,6 +96,30 @@ static void what_is_kept_stays_the_same() {
   }
 }
 
+// Returns a 2 by 2 frame with one photon that has this delay.
+static photons::Frame two_by_two(uint16_t delay) {
+  photons::Scan settings = one_pixel;
+  settings.width = settings.height = 2;
+  std::vector<uint32_t> buffer = {
+      line_start(10, 0, 0), line_end(20, 0, 0),
+      line_start(30, 0, 1), photon(39, delay), line_end(40, 0, 1),
+  };
+  return photons::Builder(settings).push(buffer).at(0);
+}
+
+static void a_binned_frame_has_memory_of_its_own() {
+  photons::Frame binned = photons::binned(two_by_two(7), 2);
+  photons::Line line = photons::lines(photons::binned(binned, 1))[0];
+  EXPECT(photons::pixels(photons::lines(binned)[0])[0].total_delay == 7);
+
+  binned = photons::binned(two_by_two(8), 2);
+  EXPECT(photons::pixels(line)[0].total_delay == 7);
+
+  size_t held = blocks.size();
+  EXPECT(throws([&] { binned = photons::binned(binned, 2); }));
+  EXPECT(blocks.size() == held && photons::pixels(photons::lines(binned)[0])[0].total_delay == 8);
+}
+
 int main() {
   static const photons_Allocator allocator = {allocate, allocate, resize, release};
   photons_use_allocator(&allocator);
@@ -103,4 +127,7 @@ int main() {
     what_is_kept_stays_the_same();
     EXPECT(blocks.empty());
   }
+
+  a_binned_frame_has_memory_of_its_own();
+  EXPECT(blocks.empty());
 }

@@ -42,7 +42,10 @@ static void the_largest_frame() {
     std::vector<uint32_t> line = {line_start(0, 0, row)};
     for (uint32_t tick = 0; tick < 4096; tick++) line.push_back(photon(tick, tick));
     line.insert(line.end(), {line_end(4096, 0, row), overflow});
-    for (const auto &frame : builder.push(line)) EXPECT(sum.add(frame));
+    for (const auto &frame : builder.push(line)) {
+      EXPECT(sum.add(frame));
+      for (int factor : {2, 4096}) EXPECT(photons_in({photons::binned(frame, factor)}) == 1 << 24);
+    }
   }
 
   for (int y = 0; y < 4096; y++) {
