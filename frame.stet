@@ -1,5 +1,5 @@
 // Gathers lines into frames.
-import ./binning { bin_lines }
+import ./binning { bin_lines, cover_rows, hold_blocks, span_lines }
 import ./history { SeenMarker, ends_intact, position_of }
 import ./line { Line }
 import ./record { FrameCounter, Marker }
@@ -29,6 +29,7 @@ pub type Frame {
   claim every i in 0..@lines.size {
     every j in i..@lines.size { @lines[j].row - @lines[i].row >= j - i }
   }
+  claim @width <= @scan.width and @height <= @scan.height
   claim if @inherits_flag { @is_binned() }
 
 pub spec fn Frame.photon_count(self) -> Int { @lines.sum(line => line.photon_count()) }
@@ -100,16 +101,37 @@ export fn Frame.binned(self, factor: Int) -> Frame {
   require @width % factor == 0 and @height % factor == 0,
     "a binning factor must divide both the width and the height"
 
+  claim result.width * factor == @width and result.height * factor == @height
+  claim result.counter == @counter and result.start_time == @start_time
+  claim if factor == 1 { identical(result, self) } else { result.is_binned() }
+
+  // **Right block.**
+  claim if factor > 1 {
+    hold_blocks(result.lines, @lines, factor)
+      and cover_rows(result.lines, @lines, factor)
+      and span_lines(result.lines, @lines, factor)
+  }
+
+  // **Counted once.** Even a flagged frame loses no photon.
+  claim result.photon_count() == @photon_count()
+
+  // **Flagged.**
+  claim result.is_flagged() == @is_flagged()
+
   if factor == 1 { return self }
 
-  width = @width / factor
-  Frame {
-    ..self,
-    width,
-    height: @height / factor,
-    inherits_flag: @is_flagged(),
-    lines: bin_lines(@lines, width, factor),
+  (width, height) = (@width / factor, @height / factor)
+  lines = bin_lines(@lines, width, factor)
+  binned = Frame { ..self, width, height, inherits_flag: @is_flagged(), lines }
+
+  // An unflagged frame has the top row of every block, so it fills every binned row.
+  prove if not @is_flagged() { binned.has_first_rows(height) } by {
+    prove every row in 0..height { @lines[row * factor].row / factor == row }
   }
+
+  proof binned.first_rows_come_first(height)
+
+  binned
 }
 
 // Returns whether it's been binned by more than 1.
