@@ -253,7 +253,17 @@ fn Builder.advance_clock(
   @history =
     proof_only(History { ..@history, overflows: @history.overflows + Int(has_slipped), tick })
   @catch_up(edit finished, since)
-  if not has_slipped { return }
+  if has_slipped { @add_slip(finished, since) }
+}
+
+fn Builder.add_slip(edit self, finished: [Frame], since: ProofOnly<Checkpoint>) {
+  proved require @accounts_for(finished, since)
+  proved require every held in @history.pending {
+    held.time + @history.scan.lag_ticks > @history.now()
+  }
+
+  claim @accounts_for(finished, since) and @counts.received == old @counts.received
+  claim identical(@history, (old @history).with_slip())
 
   @backlog.note_slip(@timebase.now())
   @counts.clock_slips += 1
