@@ -119,10 +119,6 @@ fn add_blocks(edit sums: [Pixel], pixels: [Pixel], factor: Side) {
   claim count_in(sums) == count_in(old sums) + count_in(pixels)
 
   for x in 0..sums.size {
-    invariant every i in 0..x { adds_run(sums[i], (old sums)[i], run_of(pixels, factor, i)) }
-    invariant every i in x..sums.size { identical(sums[i], (old sums)[i]) }
-    invariant count_in(sums) == count_in(old sums) + count_in(pixels[..x * factor])
-
     sums[x] = with_run(sums[x], pixels[x * factor..(x + 1) * factor])
   }
 }

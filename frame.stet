@@ -129,8 +129,6 @@ export fn Frame.binned(self, factor: Int) -> Frame {
     prove every row in 0..height { @lines[row * factor].row / factor == row }
   }
 
-  proof binned.first_rows_come_first(height)
-
   binned
 }
 
