@@ -72,6 +72,32 @@ effect, or as discarded:
 | `bad_timing` | in a line that was too short or too long or lost an overflow record, or in a turnaround that was too long |
 | `outside_scan` | before the first line, after the last, or in a row below the image |
 
+## Binning a frame
+
+One frame seldom has enough photons in a pixel to show its delay. Binning adds up each block of
+`factor` by `factor` pixels, counted from the top left, and returns a new frame.
+
+```cpp
+photons::Frame coarse = photons::binned(frame, 4);   // 512 × 512 becomes 128 × 128
+for (const auto &line : photons::lines(coarse)) show(line.row, photons::pixels(line));
+
+photons::Accumulator coarse_sum(128, 128);
+if (!coarse_sum.add(coarse)) puts("A flagged frame was kept out.");
+```
+
+- A pixel's count, total delay and brightness are its block's sums, and its average is over all the
+  block's photons. Rows are numbered from 0. A line has the start time of the first line that went
+  into it, and the end time of the last. The frame keeps its counter and its start time.
+- The original and the tally don't change. The new frame has memory of its own, and can be kept,
+  copied or binned again. A factor of 1 gives the same frame.
+- A factor that's below 1, or doesn't divide both the width and the height, throws `photons::Error`.
+  The frame stays usable.
+- **A flagged frame stays flagged,** even if the binned one has every row. A block that lacks some of
+  its rows has the photons of the others, so its line looks dimmer. One that lacks them all gets no
+  line.
+- Binning mixes the two directions, so a `LagMeter` refuses a frame that's been binned by more than
+  1, as it does one with other settings.
+
 ## A mirror that lags
 
 A real mirror runs behind or ahead of its markers, and a two-way scan then looks combed. Set
@@ -141,10 +167,10 @@ the returned frames. history.stet says what the claims take the records to mean.
   the line's time, from the right on a backward line. The shares lie between the two markers' moved
   times, so no photon comes from a turnaround if the lag is right. With a linear mirror they're
   equal, to the nearest tick.
-- A frame is flagged exactly when it lacks a row. An unflagged frame is made of every row's two
-  markers, which arrived in order, with one counter, no other marker among them and no turnaround
-  over your limit. Each such run of markers whose lines are all drawn gives one unflagged frame,
-  from the `push` that completes it.
+- A builder's frame is flagged exactly when it lacks a row. An unflagged one is made of every row's
+  two markers, which arrived in order, with one counter, no other marker among them and no
+  turnaround over your limit. Each such run of markers whose lines are all drawn gives one unflagged
+  frame, from the `push` that completes it.
 - `clock_slips` is the number of times that a tick went back.
 - Between two markers, the reason is `missing_marker` exactly when no scanner with at least your
   number of rows would send one after the other. Otherwise it's `turnaround` after a line's end,
@@ -152,9 +178,13 @@ the returned frames. history.stet says what the claims take the records to mean.
   `bad_timing`.
 - An accumulator starts dark. It refuses a flagged frame and stays unchanged. It adds the counts,
   delays and brightness of any other frame of its size, and keeps each average true to its totals.
-- A meter refuses just the frames that are flagged or have other settings, and then stays unchanged.
-  It has no answer exactly when the scan is one-way or has one row, or its even or its odd rows have
-  had no photons. An answer is within the range that's searched.
+- A meter refuses just the frames that are flagged, are binned by more than 1 or have other settings,
+  and then stays unchanged. It has no answer exactly when the scan is one-way or has one row, or its
+  even or its odd rows have had no photons. An answer is within the range that's searched.
+- A binned pixel has the count, total delay and average of just the photons in its block. A binned
+  frame has one line for each row that any line went into, with the first one's start time and the
+  last one's end time. It has as many photons as the original, and the same flag, counter and start
+  time. A factor of 1 changes nothing. Binning can only read its frame, and can't reach the tally.
 
 **Where the proofs stop.** They're about the records that arrived, and about calls that return.
 - A loss that leaves no trace isn't seen. If the markers resume at the same place in a later pass,
@@ -171,21 +201,23 @@ the returned frames. history.stet says what the claims take the records to mean.
 one 256 × 256 frame of the demo's cells it's within 2 ticks. Also a resonant mirror's shares, a
 line's brightness, how flagged frames are cut, a frame's start time, the discard reason at either
 end of a stream, that each reason reaches its own field of the tally, that photons leave `waiting`
-just when the marker after them takes effect, that buffer boundaries change nothing, and the C++
-code. A plain model checks all but the measuring and the C++ code, with and without a lag, on scans
-that lose or repeat markers, send stray ones, lose overflow records and whole frames, restart, wrap
-the frame counter, run below the image and go on after `finish`. Another test checks the flags
-against what a scanner really did, through outages and restarts of any length. The C++ tests use a
-simulated resonant microscope.
+just when the marker after them takes effect, that buffer boundaries change nothing, a binned
+pixel's brightness, that good factors are accepted, and the C++ code. A plain model checks all but
+the measuring, the binning and the C++ code, with and without a lag, on scans that lose or repeat
+markers, send stray ones, lose overflow records and whole frames, restart, wrap the frame counter,
+run below the image and go on after `finish`. Another test checks the flags against what a scanner
+really did, through outages and restarts of any length. Binning is compared with blocks that are
+added up by hand, in frames that may lack rows. The C++ tests use a simulated resonant microscope.
 
-**Checked at run time:** the settings, that the mirror's pixel boundaries and the rebuilt and moved
-times are in order, a few indexes, and that no count or time outgrows 64 bits, which takes more than
-10^14 records. If such a check fails in `push` or `add`, or memory runs out there, the call throws
-and that object is lost.
+**Checked at run time:** the settings, a binning factor, that the mirror's pixel boundaries and the
+rebuilt and moved times are in order, a few indexes, and that no count or time outgrows 64 bits,
+which takes more than 10^14 records. If such a check fails in `push` or `add`, or memory runs out
+there, the call throws and that object is lost.
 
 On one core of a test machine, 10 s of 512 × 512 video with 205 million photons took 4 to 5 s to
 build and accumulate, and a second more with a negative lag. Measuring the lag took 0.1 s at 512 ×
-512, and 25 s at 4096 × 4096.
+512, and 25 s at 4096 × 4096. Binning a 512 × 512 frame, which lasts 32 ms, took under 2 ms, or 7 ms
+with a factor of 1, which copies it. A 4096 × 4096 frame took under a second.
 
 A frame or an accumulator takes 40 bytes a pixel, and a meter takes 8, or 4 KB a row if that's more.
 A line that's still being scanned takes 24 for each pulse that had photons. A negative lag also
