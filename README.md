@@ -152,67 +152,84 @@ Each is a `uint32_t`, and they come in time order. A tick is one laser pulse.
 
 ## How far to trust it
 
-**Proved,** for any lag, any records and any order of `push` and `finish`, from the packed words to
-the returned frames. history.stet says what the claims take the records to mean.
-- Every photon that's pushed is in one pixel, under one discard reason, or still waiting. After
-  `finish`, none is waiting, and the pixels of the returned frames hold all that were placed.
-- A marker takes effect as soon as it has arrived and the clock has reached its moved time, unless
-  that's before 0 or the last `finish`. The points below are about the markers that took effect.
-- A line is drawn exactly when a start marker is followed by the end marker of the same row and
-  frame counter, in a row of the image, with a time inside your limits, with no `finish` between
-  them, and with no slip of the clock between them or strictly within the span of their own and
-  moved times. It's returned once, after the clock has reached its moved end, with those markers'
-  own times, in a frame that has their counter.
-- Each pixel of a line has the count, total delay and average of just the photons in its share of
-  the line's time, from the right on a backward line. The shares lie between the two markers' moved
-  times, so no photon comes from a turnaround if the lag is right. With a linear mirror they're
-  equal, to the nearest tick.
-- A builder's frame is flagged exactly when it lacks a row. An unflagged one is made of every row's
-  two markers, which arrived in order, with one counter, no other marker among them and no
-  turnaround over your limit. Each such run of markers whose lines are all drawn gives one unflagged
-  frame, from the `push` that completes it.
-- `clock_slips` is the number of times that a tick went back.
-- Between two markers, the reason is `missing_marker` exactly when no scanner with at least your
-  number of rows would send one after the other. Otherwise it's `turnaround` after a line's end,
-  unless a row of the same image starts too late, `outside_scan` in a row below the image, or else
-  `bad_timing`.
-- An accumulator starts dark. It refuses a flagged frame and stays unchanged. It adds the counts,
+### Proved
+
+These hold for any lag, any records and any order of `push` and `finish`. history.stet says what the
+claims take the records to mean.
+
+- **Every photon is counted once:** in one pixel, under one discard reason, or as waiting. After
+  `finish`, none is waiting, and the returned frames hold all that were placed.
+- **A marker takes effect** as soon as it has arrived and the clock has reached its moved time,
+  unless that's before 0 or the last `finish`. The rules below count only markers that took effect.
+- **Every good line is returned once,** with its markers' own times and frame counter, and no other
+  line is. A line is good if:
+  - its row is in the image,
+  - its start marker is followed by its own end marker, with no other marker or `finish` between,
+  - its time is within your limits, and
+  - no tick went back between its markers, or strictly within the span of their own and moved times.
+- **Each pixel has just the photons in its share of the line's time,** with their count, total delay
+  and average. The shares run from the moved start to the moved end, and from the right on a
+  backward line. So with the right lag, no photon comes from a turnaround. A linear mirror's shares
+  are equal, to the nearest tick. That a resonant mirror's shares follow its motion is only tested.
+- **A builder's frame is flagged exactly when it lacks a row.** An unflagged frame is a good line
+  for every row, in order, with one counter, no stray marker and no turnaround over your limit. Each
+  such run of lines comes back as one unflagged frame, from the `push` that completes it.
+- **`clock_slips`** is the number of times that a tick went back.
+- **The right discard reason is chosen between two markers.** It's `missing_marker` if no scanner
+  with at least your number of rows would send one straight after the other, and otherwise as in the
+  table of reasons. That the tally then counts the photons under that reason is only tested.
+- **An accumulator** starts dark. It refuses a flagged frame and stays unchanged. It adds the counts,
   delays and brightness of any other frame of its size, and keeps each average true to its totals.
-- A meter refuses just the frames that are flagged, are binned by more than 1 or have other settings,
-  and then stays unchanged. It has no answer exactly when the scan is one-way or has one row, or its
-  even or its odd rows have had no photons. An answer is within the range that's searched.
-- A binned pixel has the count, total delay and average of just the photons in its block. A binned
-  frame has one line for each row that any line went into, with the first one's start time and the
-  last one's end time. It has as many photons as the original, and the same flag, counter and start
-  time. A factor of 1 changes nothing. Binning can only read its frame, and can't reach the tally.
+- **A meter** refuses just the frames that are flagged, are binned by more than 1 or carry other
+  settings, and then stays unchanged. That a frame carries its builder's settings is only tested. A
+  meter has no answer exactly when the scan is one-way or has one row, or either direction has had no
+  photons. An answer is within the range that's searched. That it's the right lag is only tested.
+- **A binned pixel has just the photons in its block,** with their count, total delay and average. A
+  binned line runs from the start of the first line that went into it to the end of the last. The
+  frame keeps all its photons, its flag, its counter and its start time, and a factor of 1 changes
+  nothing. Binning can't change the original or the tally.
 
-**Where the proofs stop.** They're about the records that arrived, and about calls that return.
-- A loss that leaves no trace isn't seen. If the markers resume at the same place in a later pass,
-  with the same counter, only your time limits keep the two passes apart. That can fail if they're
-  loose, or if the overflow records were lost too. A lost overflow record that makes no tick go back
-  leaves later times too early, and misplaces its line's photons if `min_line_ticks` lets that by.
-  With a lag, one that's lost just outside a line's markers can put other photons in the line too,
-  and no limit catches that. It takes 16,384 ticks without a record.
-- They take a resonant mirror's shares as given, and say nothing of a line's brightness.
-- They don't say where one flagged frame ends and the next begins, or that a flagged frame with no
-  lines is returned at all.
+### Where the proofs stop
 
-**Only tested:** that a measured lag is the one where the rows agree best, and near the true one. On
-one 256 × 256 frame of the demo's cells it's within 2 ticks. Also a resonant mirror's shares, a
-line's brightness, how flagged frames are cut, a frame's start time, the discard reason at either
-end of a stream, that each reason reaches its own field of the tally, that photons leave `waiting`
-just when the marker after them takes effect, that buffer boundaries change nothing, a binned
-pixel's brightness, that good factors are accepted, and the C++ code. A plain model checks all but
-the measuring, the binning and the C++ code, with and without a lag, on scans that lose or repeat
+They say what a call gives if it returns, and not that it never throws.
+
+They're also about the records that arrived. A loss that leaves no trace in those can give a wrong
+frame that isn't flagged:
+- If lost markers resume at the same place in a later pass, with the same counter, only your time
+  limits keep the two passes apart. That can fail if they're loose, or if the overflow records were
+  lost too.
+- If an overflow record is lost and no tick goes back, later times are too early. That takes 16,384
+  ticks without a record. Between a line's markers, it misplaces the line's photons unless
+  `min_line_ticks` catches it. With a lag, a loss just outside them can put other photons in the
+  line, and no limit catches that.
+
+### Only tested
+
+Besides the parts named above:
+- a pixel's brightness, binned or not
+- a frame's start time, where one flagged frame ends and the next begins, and that a flagged frame
+  with no lines is returned at all
+- the discard reason at either end of a stream, and that photons leave `waiting` just when the marker
+  after them takes effect
+- that it makes no difference how the records are cut into buffers
+- that good settings and binning factors are accepted
+- the C++ code, on a simulated resonant microscope. On one 256 × 256 frame of the demo's cells, the
+  measured lag is within 2 ticks.
+
+The builder is compared with a plain model, with and without a lag, on scans that lose or repeat
 markers, send stray ones, lose overflow records and whole frames, restart, wrap the frame counter,
 run below the image and go on after `finish`. Another test checks the flags against what a scanner
 really did, through outages and restarts of any length. Binning is compared with blocks that are
-added up by hand, in frames that may lack rows. The C++ tests use a simulated resonant microscope.
+added up by hand, in frames that may lack rows.
 
-**Checked at run time:** the settings, a binning factor, that the mirror's pixel boundaries and the
-rebuilt and moved times are in order, a few indexes, and that no count or time outgrows 64 bits,
-which takes more than 10^14 records. If such a check fails in `push` or `add`, or memory runs out
-there, the call throws and that object is lost.
+### Checked at run time
+
+The library checks the settings, a binning factor, a few indexes, and that pixel boundaries and times
+are in order. It also checks that no count or time outgrows 64 bits, which takes more than 10^14
+records. If a check fails in `push`, `finish` or `add`, or memory runs out there, the call throws and
+that object is lost.
+
+## Speed and memory
 
 On one core of a test machine, 10 s of 512 × 512 video with 205 million photons took 4 to 5 s to
 build and accumulate, and a second more with a negative lag. Measuring the lag took 0.1 s at 512 ×
