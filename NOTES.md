@@ -1,11 +1,5 @@
 # Notes
 
-## Open questions
-- What should binning do with a block that lacks some of its rows? The ticket bins any frame, but has
-  no flagged case. For now the block keeps the rows that arrived, so no photon is lost (rule 1), and
-  the binned frame stays flagged (rules 3 and 4). Such a line looks dimmer. The other choice is to
-  leave it out, with its photons.
-
 ## Rules that must always hold
 A marker's *moved time* is its own time plus the scan's lag.
 1. With any lag, every photon is in exactly one pixel, under one discard reason, or waiting.
@@ -19,6 +13,8 @@ A marker's *moved time* is its own time plus the scan's lag.
 6. The frames and the tally don't depend on how the stream was cut into buffers.
 7. A binned pixel holds just the photons of its block, and each weighs the same in its average delay.
 8. Binning changes neither the frame that it's given nor the tally.
+9. A binned block that lacks some of its rows keeps the photons that arrived, and the frame stays
+   flagged.
 
 ## Other rules
 - Each line marker carries its row and a frame counter, since there's no frame marker.
