@@ -5,6 +5,7 @@
 #include <random>
 #include <vector>
 
+#include "cells.hpp"
 #include "expect.hpp"
 #include "photons.hpp"
 #include "records.hpp"
@@ -34,6 +35,13 @@ static void *resize(void *block, size_t size) {
   release(block);
   return resized;
 }
+
+// The same goes for what C++ frees.
+[[gnu::noinline]] void operator delete(void *block, size_t size) noexcept {
+  if (block) std::memset(block, 0, size);
+}
+
+void operator delete(void *) noexcept {}
 
 static const photons::Scan one_pixel = {
     .width = 1,
@@ -120,6 +128,37 @@ static void a_binned_frame_has_memory_of_its_own() {
   EXPECT(blocks.size() == held && photons::pixels(photons::lines(binned)[0])[0].total_delay == 8);
 }
 
+static photons::Accumulator sum_of(const photons::Frame &frame) {
+  photons::Accumulator sum(64, 64);
+  EXPECT(sum.add(frame));
+  return sum;
+}
+
+static void a_loop_need_not_name_its_source() {
+  Microscope microscope(64, 64, cells);
+  std::vector<uint32_t> buffer = microscope.read_frame();
+  photons::Frame frame = photons::Builder(microscope.scan()).push(buffer).at(0);
+  int64_t totals[4] = {};
+
+  for (const auto &line : photons::lines(photons::binned(frame, 4))) {
+    for (const auto &pixel : photons::pixels(line)) totals[0] += pixel.count;
+  }
+
+  for (const auto &line : photons::lines(photons::Builder(microscope.scan()).push(buffer)[0])) {
+    for (const auto &pixel : photons::pixels(line)) totals[1] += pixel.count;
+  }
+
+  for (const auto &pixel : photons::pixels(photons::lines(photons::binned(frame, 64))[0])) {
+    totals[2] += pixel.count;
+  }
+
+  for (int y = 0; y < 64; y++) {
+    for (const auto &pixel : sum_of(frame).row(y)) totals[3] += pixel.count;
+  }
+
+  for (int64_t total : totals) EXPECT(total == 43'901);
+}
+
 int main() {
   static const photons_Allocator allocator = {allocate, allocate, resize, release};
   photons_use_allocator(&allocator);
@@ -129,5 +168,6 @@ int main() {
   }
 
   a_binned_frame_has_memory_of_its_own();
+  a_loop_need_not_name_its_source();
   EXPECT(blocks.empty());
 }
