@@ -90,18 +90,48 @@ static void take_step(Kept<T> &kept, const T &fresh, int delay) {
   }
 }
 
+using LineRange = decltype(photons::lines(std::declval<photons::Frame>()));
+using PixelRange = decltype(photons::pixels(std::declval<photons::Line>()));
+
+// Takes a range of one item, and returns it by any of the ways to take a part of one.
+template <typename Range>
+static Range any_part(const Range &range) {
+  Range parts[] = {range, range.first(1), range.last(1), range.subspan(0), range.subspan(0, 1)};
+  return parts[random_number() % std::size(parts)];
+}
+
+// A loop keeps just the range that it's given, so each range has to last as a frame does.
 static void what_is_kept_stays_the_same() {
   Kept<photons::Frame> frames;
   Kept<photons::Line> lines;
+  Kept<LineRange> line_ranges;
+  Kept<PixelRange> pixel_ranges;
   for (int delay = 1; delay <= 30; delay++) {
     for (const auto &frame : scan(delay)) {
+      photons::Accumulator sum(1, 1);
+      EXPECT(sum.add(frame));
+      photons::Frame source = random_number() % 2 ? frame : photons::binned(frame, 1);
       take_step(frames, frame, delay);
       take_step(lines, photons::lines(frame)[0], delay);
+      take_step(line_ranges, any_part(photons::lines(source)), delay);
+      take_step(pixel_ranges, any_part(photons::pixels(photons::lines(source)[0])), delay);
+      take_step(pixel_ranges, any_part(sum.row(0)), delay);
     }
 
     for (const auto &[frame, its_delay] : frames) EXPECT(shows(frame, its_delay));
     for (const auto &[line, its_delay] : lines) EXPECT(shows(line, its_delay));
+    for (const auto &[range, its_delay] : line_ranges) EXPECT(shows(range[0], its_delay));
+    for (const auto &[range, its_delay] : pixel_ranges) EXPECT(range[0].total_delay == its_delay);
   }
+}
+
+static void a_row_lasts_whatever_becomes_of_its_accumulator() {
+  photons::Accumulator sum(1, 1);
+  PixelRange row = sum.row(0);
+  EXPECT(sum.add(scan(7)[0]) && row[0].total_delay == 7);
+
+  sum = photons::Accumulator(1, 1);
+  EXPECT(sum.add(scan(8)[0]) && row[0].total_delay == 7);
 }
 
 // Returns a 2 by 2 frame with one photon that has this delay.
@@ -168,6 +198,7 @@ int main() {
   }
 
   a_binned_frame_has_memory_of_its_own();
+  a_row_lasts_whatever_becomes_of_its_accumulator();
   a_loop_need_not_name_its_source();
   EXPECT(blocks.empty());
 }
