@@ -15,6 +15,7 @@ A marker's *moved time* is its own time plus the scan's lag.
 8. Binning changes neither the frame that it's given nor the tally.
 9. A binned block that lacks some of its rows keeps the photons that arrived, and the frame stays
    flagged.
+10. A loop over lines or pixels never reads freed memory, even if their source has no name.
 
 ## Other rules
 - Each line marker carries its row and a frame counter, since there's no frame marker.
@@ -50,6 +51,7 @@ A marker's *moved time* is its own time plus the scan's lag.
   marker ends a frame that isn't, which is then flagged, even if the marker was a stray one.
 - Records may follow `finish`, but no line or frame reaches across it. The clock and the tally carry
   on, so a device whose clock restarts needs a new Builder.
+- A view of an accumulator's row shows the frames that are added later too.
 - An accumulated pixel's count and brightness are sums, and its average is over all its photons.
 - With a lag, an overflow record that's lost unseen just outside a line's markers can put other
   photons in that line, despite rules 2 and 5. The records of such a loss look like a good scan's.

@@ -58,8 +58,11 @@ use(builder.finish());
   is positive. If it lacks a row, `photons::is_flagged(frame)` is true, and it has only the lines
   that arrived whole.
 - You can copy a frame or a line, and keep it for as long as you like. It holds on to the memory of
-  all the frames that the same call returned. `lines`, `pixels` and `row` return spans, which are
-  views of the object that they came from.
+  all the frames that the same call returned.
+- `lines`, `pixels` and `row` return a `photons::View`, which reads like a span and keeps its memory
+  alive. So you can keep one, or loop straight over `photons::lines(photons::binned(frame, 4))`. Just
+  don't replace or destroy a named source in the very statement that makes its view. A `std::span`,
+  a reference or an iterator that you take from a view keeps nothing alive.
 - A bad setting throws `photons::Error`. Use each object from one thread at a time.
 
 `builder.tally()` counts each photon as `placed`, as `waiting` for the marker after it to take

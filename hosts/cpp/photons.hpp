@@ -14,6 +14,7 @@
 #define STET_HIDES_NOTHING
 #endif
 #include "photons.h"
+#include "view.hpp"
 
 namespace photons {
 
@@ -57,7 +58,7 @@ inline photons_Scan c_scan(const Scan &scan) {
 }
 
 template <typename T>
-const T *usable(const T *value) {
+T *usable(T *value) {
   if (!value) throw Error("this object was moved, or lost in an earlier error");
   return value;
 }
@@ -109,12 +110,14 @@ class Line {
 
  private:
   friend class Frame;
-  friend std::span<const Pixel> pixels(const Line &);
+  friend struct detail::Lent<Line>;
+  friend View<Pixel> pixels(detail::Lent<Line> &&);
 
   explicit Line(std::shared_ptr<const photons_Line> line)
-      : row(line->row), start_time(line->start_time), end_time(line->end_time), line_(line) {}
+      : row(line->row), start_time(line->start_time), end_time(line->end_time), memory_(line) {}
 
-  std::shared_ptr<const photons_Line> line_;
+  // This points to a photons_Line.
+  detail::Share memory_;
 };
 
 // One pass over the sample. A Frame or a Line can be copied and kept. Those from one call share
@@ -125,19 +128,23 @@ class Frame {
 
  private:
   friend class Builder;
-  friend std::span<const Line> lines(const Frame &);
+  friend struct detail::Lent<Frame>;
+  friend View<Line> lines(detail::Lent<Frame> &&);
   friend Frame binned(const Frame &, int64_t);
 
   explicit Frame(std::shared_ptr<const photons_Frame> frame) : frame_(frame) {
     photons_LineSlice whole = photons_Frame_whole_lines(c_frame());
-    lines_.reserve(whole.size);
+    auto list = std::make_shared<std::vector<Line>>();
+    list->reserve(whole.size);
     for (const auto &line : std::span(whole.data, whole.size)) {
-      lines_.push_back(Line({frame, &line}));
+      list->push_back(Line({frame, &line}));
     }
+    memory_ = list;
   }
 
   std::shared_ptr<const photons_Frame> frame_;
-  std::vector<Line> lines_;
+  // This points to a std::vector<Line>.
+  detail::Share memory_;
 };
 
 using Frames = std::vector<Frame>;
@@ -152,13 +159,16 @@ inline int64_t start_time(const Frame &frame) {
   return photons_Frame_first_marker_time(frame.c_frame());
 }
 
-// The lines that arrived whole, from top to bottom. The span is valid for as long as the frame is.
-inline std::span<const Line> lines(const Frame &frame) { return frame.lines_; }
+// Takes a Frame, and returns the lines that arrived whole, from top to bottom.
+inline View<Line> lines(detail::Lent<Frame> &&frame) {
+  auto *list = static_cast<const std::vector<Line> *>(frame.source.memory_.get());
+  return {list ? *list : std::span<const Line>(), frame.loan};
+}
 
-// The pixels, from left to right. The span is valid for as long as the line is.
-inline std::span<const Pixel> pixels(const Line &line) {
-  const photons_PixelList &list = detail::usable(line.line_.get())->pixels;
-  return {list.data, list.size};
+// Takes a Line, and returns its pixels, from left to right.
+inline View<Pixel> pixels(detail::Lent<Line> &&line) {
+  auto *c_line = static_cast<const photons_Line *>(detail::usable(line.source.memory_.get()));
+  return {{c_line->pixels.data, c_line->pixels.size}, line.loan};
 }
 
 // Returns a new frame, in which each block of `factor` by `factor` pixels is one pixel. It throws
@@ -212,14 +222,18 @@ class Builder {
 class Accumulator {
  public:
   Accumulator(int64_t width, int64_t height)
-      : sum_([&](auto *made) {
+      : sum_(std::make_shared<Sum>([&](auto *made) {
           return photons_try_Accumulator_new(nullptr, width, height, made);
-        }) {}
+        })) {}
+
+  // It can't be copied, since the two would share one sum.
+  Accumulator(Accumulator &&) = default;
+  Accumulator &operator=(Accumulator &&) = default;
 
   // Returns false, and adds nothing, if the frame is flagged.
   bool add(const Frame &frame) {
     photons_NothingOrRefusal result;
-    detail::check(sum_.edit([&](auto *self) {
+    detail::check(sum().edit([&](auto *self) {
       return photons_try_Accumulator_add(nullptr, self, frame.c_frame(), &result);
     }));
 
@@ -228,17 +242,22 @@ class Accumulator {
     throw Error("the frame's size isn't the accumulator's");
   }
 
-  // The pixels are valid until the next `add`.
-  std::span<const Pixel> row(int64_t y) const {
+  // A later `add` changes these pixels in place.
+  View<Pixel> row(int64_t y) const {
     photons_PixelSlice slice;
-    detail::check(photons_try_Accumulator_row(nullptr, sum_.get(), y, &slice));
-    return {slice.data, slice.size};
+    detail::check(photons_try_Accumulator_row(nullptr, sum().get(), y, &slice));
+    return {{slice.data, slice.size}, sum_};
   }
 
-  int64_t frame_count() const { return photons_Accumulator_frame_count(sum_.get()); }
+  int64_t frame_count() const { return photons_Accumulator_frame_count(sum().get()); }
 
  private:
-  detail::Owned<photons_Accumulator, detail::drop> sum_;
+  using Sum = detail::Owned<photons_Accumulator, detail::drop>;
+
+  Sum &sum() const { return *detail::usable(sum_.get()); }
+
+  // This is shared with the views of its rows.
+  std::shared_ptr<Sum> sum_;
 };
 
 // Measures the mirror's lag from frames that were built with one set of settings.

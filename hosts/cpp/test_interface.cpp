@@ -40,6 +40,17 @@ static void a_frame_outlives_its_builder() {
   EXPECT(bottom[0].count == 0 && bottom[1].count == 1);
 }
 
+static void a_view_reads_as_a_span_does() {
+  photons::Frame frame = photons::Builder(two_by_two).push(one_frame).at(0);
+  auto lines = photons::lines(frame);
+  EXPECT(lines.first(1).back().row == 0 && lines.last(1).front().row == 1);
+  EXPECT(lines.subspan(1).size() == 1 && lines.subspan(2).empty());
+  EXPECT(lines.rbegin()->row == 1 && lines.rend() - lines.rbegin() == 2);
+
+  std::span<const photons::Pixel> top = photons::pixels(lines[0]);
+  EXPECT(top.size_bytes() == photons::pixels(lines[0]).size_bytes() && top[0].count == 2);
+}
+
 static void a_frame_can_be_kept_for_later() {
   photons::Builder builder(two_by_two);
   std::vector<photons::Frame> kept;
@@ -57,6 +68,13 @@ static void a_frame_that_was_moved_away_throws() {
   photons::Accumulator sum(2, 2);
   EXPECT(throws([&] { photons::is_flagged(frames[0]); }) && throws([&] { sum.add(frames[0]); }));
   EXPECT(sum.add(moved) && sum.frame_count() == 1);
+  EXPECT(photons::lines(frames[0]).empty());
+}
+
+static void so_does_an_accumulator() {
+  static_assert(!std::is_copy_constructible_v<photons::Accumulator>);
+  photons::Accumulator sum(2, 2), moved = std::move(sum);
+  EXPECT(throws([&] { sum.row(0); }) && moved.row(0).size() == 2);
 }
 
 static void a_flagged_frame_is_not_accumulated() {
@@ -118,8 +136,10 @@ static void a_meter_survives_a_misuse() {
 
 int main() {
   a_frame_outlives_its_builder();
+  a_view_reads_as_a_span_does();
   a_frame_can_be_kept_for_later();
   a_frame_that_was_moved_away_throws();
+  so_does_an_accumulator();
   a_flagged_frame_is_not_accumulated();
   bad_settings_throw();
   the_longest_lags_are_accepted();

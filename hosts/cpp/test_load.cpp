@@ -1,5 +1,6 @@
 // Runs the largest settings, a long fast stream, and the streams of a broken device.
 #include <chrono>
+#include <thread>
 
 #include "expect.hpp"
 #include "microscope.hpp"
@@ -137,6 +138,36 @@ static void ten_seconds_of_video(int lag) {
               took.count(), lag);
 }
 
+// Returns the shortest time of many, so that a busy machine doesn't fail a test.
+template <typename Call>
+static auto best_time(Call call) {
+  auto best = std::chrono::steady_clock::duration::max();
+  for (int i = 0; i < 100; i++) {
+    auto start = std::chrono::steady_clock::now();
+    call();
+    best = std::min(best, std::chrono::steady_clock::now() - start);
+  }
+  return best;
+}
+
+// Taking a share of the memory for each pixel would be some 30 times as slow.
+static void a_view_for_each_pixel_is_cheap() {
+  // Shares are only that slow once a program has had a second thread.
+  std::thread([] {}).join();
+
+  Microscope microscope(512, 512, [](double, double) { return Glow{1, 2500}; });
+  photons::Frames frames = photons::Builder(microscope.scan()).push(microscope.read_frame());
+  auto by_line = best_time([&] { EXPECT(photons_in(frames) == 512 * 3800); });
+  auto by_pixel = best_time([&] {
+    int64_t total = 0;
+    for (const auto &line : photons::lines(frames[0])) {
+      for (int x = 0; x < 512; x++) total += photons::pixels(line)[x].count;
+    }
+    EXPECT(total == 512 * 3800);
+  });
+  EXPECT(by_pixel < 8 * by_line);
+}
+
 int main() {
   the_largest_frame();
   the_longest_line();
@@ -145,4 +176,5 @@ int main() {
     a_broken_device(lag);
     ten_seconds_of_video(lag);
   }
+  a_view_for_each_pixel_is_cheap();
 }
