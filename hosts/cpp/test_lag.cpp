@@ -24,6 +24,59 @@ static void one_frame_of_cells_gives_the_lag_to_within_two_ticks() {
   EXPECT(std::abs(measured(40, 30) - 40) <= 2);
 }
 
+// Measures frames of 512 by 512, with no lag set, and asks for the answer after each.
+static std::optional<int64_t> answer(Microscope::Sample sample, int lag, int frames = 1) {
+  Microscope microscope(512, 512, sample, lag);
+  photons::Builder builder(microscope.scan());
+  photons::LagMeter meter(microscope.scan());
+  std::optional<int64_t> latest;
+  for (int i = 0; i < frames; i++) {
+    EXPECT(meter.add(builder.push(microscope.read_frame()).at(0)));
+    latest = meter.best_lag();
+  }
+  return latest;
+}
+
+static bool is_near(std::optional<int64_t> lag, int truth) {
+  return lag && std::abs(*lag - truth) <= 2;
+}
+
+static Glow thin_line(double x, double) { return {std::abs(x - 0.3) < 0.003 ? 1.0 : 0.0, 2000}; }
+
+static void an_edge_that_only_one_direction_sees_gives_no_wrong_lag() {
+  auto edge = [](double x, double) { return Glow{x > 0.01 ? 1.0 : 0.0, 2000}; };
+  std::optional<int64_t> lag = answer(edge, 80);
+  EXPECT(!lag || is_near(lag, 80));
+  EXPECT(is_near(answer(edge, 40), 40));
+}
+
+static void a_thin_line_beyond_the_range_gets_no_answer() {
+  EXPECT(is_near(answer(thin_line, 230), 230));
+  for (int lag : {300, 500, -300}) EXPECT(!answer(thin_line, lag));
+}
+
+static void nor_does_an_even_sample() {
+  for (double chance : {1.0, 0.1}) {
+    EXPECT(!answer([=](double, double) { return Glow{chance, 2000}; }, 0));
+  }
+}
+
+static Microscope::Sample dim_cells(double light) {
+  return [=](double x, double y) {
+    Glow glow = cells(x, y);
+    return Glow{light * glow.chance, glow.lifetime_ps};
+  };
+}
+
+static void dim_cells_get_an_answer_from_enough_frames() {
+  EXPECT(is_near(answer(dim_cells(0.1), 40), 40));
+  EXPECT(is_near(answer(dim_cells(0.01), 40, 16), 40));
+}
+
+static void cells_beyond_the_range_measure_its_end() {
+  for (int lag : {300, 500}) EXPECT(answer(cells, lag) == 238 && answer(cells, -lag) == -238);
+}
+
 static std::vector<int> lit_columns(const photons::Line &line) {
   std::vector<int> columns;
   for (int x = 0; x < std::ssize(photons::pixels(line)); x++) {
@@ -33,9 +86,8 @@ static std::vector<int> lit_columns(const photons::Line &line) {
 }
 
 static void the_right_lag_straightens_an_upright_line() {
-  auto upright = [](double x, double) { return Glow{std::abs(x - 0.3) < 0.003 ? 1.0 : 0.0, 2000}; };
   for (int setting : {0, 40}) {
-    Microscope microscope(256, 256, upright, 40);
+    Microscope microscope(256, 256, thin_line, 40);
     photons::Frame frame = one_frame(microscope, setting);
     for (const auto &line : photons::lines(frame)) {
       EXPECT((lit_columns(line) == std::vector{76, 77}) == (setting == 40));
@@ -65,6 +117,11 @@ static void a_large_frame_takes_under_a_second() {
 
 int main() {
   one_frame_of_cells_gives_the_lag_to_within_two_ticks();
+  an_edge_that_only_one_direction_sees_gives_no_wrong_lag();
+  a_thin_line_beyond_the_range_gets_no_answer();
+  nor_does_an_even_sample();
+  dim_cells_get_an_answer_from_enough_frames();
+  cells_beyond_the_range_measure_its_end();
   the_right_lag_straightens_an_upright_line();
   a_flagged_frame_is_refused();
   a_large_frame_takes_under_a_second();
