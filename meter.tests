@@ -114,3 +114,34 @@ test "the smallest and the most crowded lines get an answer in the range" {
   frame = scanned(Scan { ..two_way, width, height: 2 }, 0, (x, _) => x < 0.8, ticks)
   expect measured([frame]) is some(lag) and lag.abs() <= ticks.ceil_div(16)
 }
+
+// A place along a row, in fortieths of it.
+type Place = Int where 0 <= it <= 40
+type RealLag = Int where -250 <= it <= 250
+
+// An upright bar, which is lit or else is a gap in the light. The top rows may be plain instead.
+data Sample { edges: (Place, Place), is_gap: Bool, top: Bool? }
+
+fn Sample.is_lit(self, x: F64, row: Int) -> Bool {
+  if row < 8 and @top is some(is_lit) { return is_lit }
+  is_in_bar = (40.0 * x < F64(@edges.0)) != (40.0 * x < F64(@edges.1))
+  is_in_bar != @is_gap
+}
+
+test "an answer is the real lag, or the nearest in the range" (sample: Sample, lag: RealLag) {
+  // The search reaches 100 ticks. Beyond that, a gap can pass for the dark turnaround, which is one
+  // of the ways that README.md says such a lag can mislead.
+  nearest = lag.clamp(-100, 100)
+  real = if sample.is_gap { nearest } else { lag }
+  motion = each(Motion.linear, Motion.sine(0.9))
+  frame = scanned(Scan { ..two_way, height: 16, motion }, real, (x, row) => sample.is_lit(x, row))
+
+  if measured([frame]) is some(answer) {
+    // A pixel takes 12 ticks.
+    expect (answer - nearest).abs() <= 12
+  } else {
+    (a, b) = sample.edges
+    is_in_full_view = a != b and 5 <= min(a, b) and max(a, b) <= 35
+    expect real != nearest or not is_in_full_view
+  }
+}
