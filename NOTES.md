@@ -16,6 +16,8 @@ A marker's *moved time* is its own time plus the scan's lag.
 9. A binned block that lacks some of its rows keeps the photons that arrived, and the frame stays
    flagged.
 10. A loop over lines or pixels never reads freed memory, even if their source has no name.
+11. The meter gives no answer unless neighboring rows clearly share features at the best lag in its
+    range. It keeps its frames either way.
 
 ## Other rules
 - Each line marker carries its row and a frame counter, since there's no frame marker.
@@ -57,5 +59,6 @@ A marker's *moved time* is its own time plus the scan's lag.
   photons in that line, despite rules 2 and 5. The records of such a loss look like a good scan's.
 - Frames that are measured together must match in every setting, even the time limits. If several
   lags agree equally well, the answer is the one nearest the frames' own.
+- To the meter, light that varies by less than about a thousandth is even.
 - A flagged frame is refused as flagged, even if it's also binned, the wrong size or from other
   settings. So in C++ `add` returns false for it, and doesn't throw.

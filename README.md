@@ -136,11 +136,29 @@ if (std::optional<int64_t> lag = meter.best_lag()) scan.lag_ticks = *lag;   // f
 - **The range that's searched** is a sixteenth of the lines' average time, rounded up, to either
   side of the frames' own lag, and within the setting's limits. That's 238 ticks for lines of 3,800.
   If the answer is at the end of the range, set it and measure again.
-- There's no answer if the scan is one-way or has one row, or if either direction has no photons, as
+- **There's an answer only if neighboring rows clearly share features** at the best lag in the range.
+  Their agreement is Lin's concordance, which is 1 for equal rows and 0 for unrelated ones. It has to
+  be at least 0.15, with a fifth of it left once each row's average brightness is allowed for. So an
+  even sample gets no answer, and nor does one whose light changes only from row to row.
+- Nor is there one if the scan is one-way or has one row, or if either direction has no photons, as
   when no frame was added.
-- **A sample without features can't settle the lag.** You still get an answer, but it means nothing.
-  Use one with sharp edges that cross the rows, and not a smooth gradient or a pattern that repeats
-  within a quarter of a line.
+
+**If there's no answer:**
+- Add more frames, since the meter keeps those that it has. The demo's cells need one at a tenth of
+  their light, and four at a hundredth. A dim sample's first answer can be 10 ticks off, so add a few
+  more after that.
+- Use a sample with sharp edges that cross the rows, away from the image's sides.
+- The lag may be beyond the range. Set one about an eighth of a line higher or lower, and measure
+  again with a new builder and meter.
+
+**An answer can still mislead** if there's:
+- a slanted feature in a scan with few rows. With no real lag, a diagonal fiber measures 27 at 512 ×
+  64, and 0 at 512 × 512. More frames don't help, but more rows do.
+- a strong gradient along the rows, which agrees with itself at any lag, and can drown sharp edges.
+- a lag beyond the range, which can line one feature up with another. So can any lag, in a pattern
+  that repeats within a quarter of a line.
+- so little to compare that noise agrees by chance, as in a scan of under about 1,000 pixels or 8
+  rows, or with just a handful of photons.
 
 ## The records
 
@@ -185,8 +203,9 @@ claims take the records to mean.
   delays and brightness of any other frame of its size, and keeps each average true to its totals.
 - **A meter** refuses just the frames that are flagged, are binned by more than 1 or carry other
   settings, and then stays unchanged. That a frame carries its builder's settings is only tested. A
-  meter has no answer exactly when the scan is one-way or has one row, or either direction has had no
-  photons. An answer is within the range that's searched. That it's the right lag is only tested.
+  meter has no answer if the scan is one-way or has one row, or either direction has had no photons.
+  An answer is within the range that's searched. That it's the right lag, that good samples get one,
+  and that rows without clear features don't, is only tested.
 - **A binned pixel has just the photons in its block,** with their count, total delay and average. A
   binned line runs from the start of the first line that went into it to the end of the last. The
   frame keeps all its photons, its flag, its counter and its start time, and a factor of 1 changes

@@ -1,5 +1,17 @@
 // Scores how well neighboring rows agree, as the two directions' profiles slide past each other.
 
+// Rows *clearly share features* if they score at least this. Noise scores about 0.01 in a scan of
+// 512 by 512, and the demo's cells score 0.2 at twice the range that's searched.
+const min_score = 0.15
+
+// And this much of the score has to come from along the rows. The rest comes from some rows being
+// brighter than others, which is so at any lag.
+const min_part_along_rows = 0.2
+
+// Light that varies by less than about a thousandth is even. Rounding errors would otherwise pass
+// for features.
+const min_variance = 1e-6
+
 // Totals over the pairs of parts that one shift lays on top of each other.
 type Overlap {
   size: Int = 0,
@@ -7,32 +19,44 @@ type Overlap {
   backward: F64 = 0.0,
   squares: F64 = 0.0,
   products: F64 = 0.0,
+  // What `products` would be if each row were even, at its own average.
+  even_products: F64 = 0.0,
 }
 
 // Adds the pairs in which the forward part is `shift` to the right of the backward one.
 fn Overlap.add(edit self, forward: [F64], backward: [F64], shift: Int) {
-  for at in max(0, -shift)..min(backward.size, forward.size - shift) {
+  (from, until) = (max(0, -shift), min(backward.size, forward.size - shift))
+  if from >= until { return }
+
+  var forward_light = 0.0, backward_light = 0.0
+  for at in from..until {
     (a, b) = (forward[at + shift], backward[at])
-    @size += 1
-    @forward += a
-    @backward += b
+    forward_light += a
+    backward_light += b
     @squares += a * a + b * b
     @products += a * b
   }
+
+  @size += until - from
+  @forward += forward_light
+  @backward += backward_light
+  @even_products += forward_light * backward_light / F64(until - from)
+}
+
+fn Overlap.score(self) -> F64 {
+  if @size == 0 { 0.0 } else { @concordance(@forward * @backward / F64(@size)) }
 }
 
 // Returns Lin's concordance correlation: 1 if each pair is equal, and 0 if they're unrelated. A
 // plain difference would be least wherever a shift slides the features out of the overlap.
-fn Overlap.concordance(self) -> F64 {
-  if @size == 0 { return 0.0 }
-
-  by_chance = 2.0 * @forward * @backward / F64(@size)
+fn Overlap.concordance(self, unrelated_products: F64) -> F64 {
+  by_chance = 2.0 * unrelated_products
   spread = @squares - by_chance
-  if spread > 0.0 { (2.0 * @products - by_chance) / spread } else { 0.0 }
+  if spread > min_variance * @squares { (2.0 * @products - by_chance) / spread } else { 0.0 }
 }
 
-// The score of each whole shift from -reach to reach.
-pub type Agreement { reach: Int, scores: List<F64> }
+// The overlap at each whole shift from -reach to reach.
+pub type Agreement { reach: Int, overlaps: List<Overlap> }
 
 // Takes the rows' profiles from the top, and scores the shifts of up to `furthest` parts each way.
 // Each row is compared with the one above and the one below, so that a slanted edge pulls both
@@ -47,16 +71,24 @@ pub fn Agreement.new(profiles: [List<F64>], furthest: F64) -> Agreement {
     }
   }
 
-  Agreement { reach, scores: overlaps.map(overlap => overlap.concordance()) }
+  Agreement { reach, overlaps }
 }
 
 // Returns the score of any shift, from the parabola through the three whole ones that are nearest.
 pub fn Agreement.at(self, shift: F64) -> F64 {
   whole = nearest(shift)
   at = @reach + whole
-  (left, middle, right) = (@scores[at - 1], @scores[at], @scores[at + 1])
+  (left, middle, right) =
+    (@overlaps[at - 1].score(), @overlaps[at].score(), @overlaps[at + 1].score())
   rest = shift - F64(whole)
   middle + rest * (right - left) / 2.0 + rest * rest * ((left + right) / 2.0 - middle)
+}
+
+// Returns whether the rows clearly share features, at the whole shift that's nearest.
+pub fn Agreement.is_clear_at(self, shift: F64) -> Bool {
+  overlap = @overlaps[@reach + nearest(shift)]
+  score = overlap.score()
+  score >= min_score and overlap.concordance(overlap.even_products) >= min_part_along_rows * score
 }
 
 fn nearest(shift: F64) -> Int { shift.round().to_int() else panic("a shift is finite") }

@@ -18,3 +18,15 @@ test "a slanted edge favors neither side" {
   agreement = Agreement(rows, 2.0)
   expect agreement.at(1.0) == agreement.at(-1.0)
 }
+
+test "rows clearly share a feature just where it lines up" {
+  agreement = Agreement([right, left, right], 4.0)
+  expect agreement.is_clear_at(2.0) and not agreement.is_clear_at(each(-4.0, -2.0, 0.0))
+}
+
+test "rounding errors aren't features" {
+  row = List.filled_by(512, at => 0.1 + 1e-16 * F64(at % 7))
+  agreement = Agreement([row, row], 4.0)
+  shift = F64(each(-4..=4))
+  expect agreement.at(shift) == 0.0 and not agreement.is_clear_at(shift)
+}

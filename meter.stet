@@ -66,13 +66,12 @@ export fn LagMeter.add(edit self, frame: Frame) fails MeterRefusal {
 }
 
 // Returns the lag to set: the one at which neighboring rows agree best, within a sixteenth of a
-// line's average time of the frames' own. It's none unless both directions have photons.
+// line's average time of the frames' own. It's none unless they clearly share features there.
 export fn LagMeter.best_lag(self) -> Lag? {
-  claim (result is none)
-    == (not @scan.is_bidirectional
-      or @scan.height == 1
-      or @even_row_photons == 0
-      or @odd_row_photons == 0)
+  claim if result is not none {
+    @scan.is_bidirectional and @scan.height > 1 and @even_row_photons != 0 and @odd_row_photons != 0
+  }
+
   claim if result is some(lag) {
     (lag - @scan.lag_ticks).abs() <= @ticks.ceil_div(16 * @lines)
   }
@@ -96,6 +95,7 @@ export fn LagMeter.best_lag(self) -> Lag? {
     }
   }
 
+  if not agreement.is_clear_at(F64(best - own) * parts_per_tick) { return none }
   best
 }
 

@@ -104,15 +104,41 @@ test "a frame that was built with other settings is refused" {
   expect meter.add(scanned(other, 0, bars)) fails :other_settings
 }
 
-test "rows that agree equally at every lag keep the frames' own" {
+test "there's no answer if the rows agree equally at every lag" {
   scan = Scan { ..two_way, width: 1, lag_ticks: 7 }
-  expect measured([scanned(scan, 7, (_, _) => true, ticks: 1024)]) == 7
+  expect measured([scanned(scan, 7, (_, _) => true, ticks: 1024)]) is none
 }
 
-test "the smallest and the most crowded lines get an answer in the range" {
+test "nor if they differ only in brightness" {
+  frame = scanned(Scan { ..two_way, height: 16 }, 0, (_, row) => row < 8)
+  expect measured([frame]) is none
+}
+
+test "a meter with no answer keeps its frames, and more may bring one" {
+  var meter = LagMeter(two_way)
+  meter.add(scanned(two_way, 30, (x, row) => if row % 2 == 0 { x < 0.2 } else { x > 0.99 }))
+  expect meter.best_lag() is none
+
+  meter.add(scanned(two_way, 30, (x, row) => x < 0.2 and row % 2 == 1))
+  expect is_near(meter.best_lag(), 30)
+}
+
+test "of the lags that agree equally well, the answer is the nearest to the frames' own" {
+  // The stripes repeat every 64 ticks, so the rows agree as well at lags that are 32 apart.
+  (real, nearest) = each((7, 7), (17, 17), (-3, -3), (29, -3), (-15, 17))
+  scan = Scan { ..two_way, width: 512, lag_ticks: 7 }
+  frame = scanned(scan, real, (x, _) => (16.0 * x - (16.0 * x).round()).abs() > 0.375, ticks: 1024)
+  expect measured([frame]) == nearest
+}
+
+test "the smallest and the most crowded lines get an answer only if they show an edge" {
   (width, ticks) = (each(1, 2, 4096), each(1, 2, 17))
   frame = scanned(Scan { ..two_way, width, height: 2 }, 0, (x, _) => x < 0.8, ticks)
-  expect measured([frame]) is some(lag) and lag.abs() <= ticks.ceil_div(16)
+  if width > 1 and ticks == 17 {
+    expect measured([frame]) is some(lag) and lag.abs() <= ticks.ceil_div(16)
+  } else {
+    expect measured([frame]) is none
+  }
 }
 
 // A place along a row, in fortieths of it.

@@ -281,7 +281,7 @@ class LagMeter {
     throw Error("the frame's settings aren't the meter's");
   }
 
-  // The `lag_ticks` to set. It's absent unless the scan is two-way and both directions have photons.
+  // The `lag_ticks` to set. It's absent unless the rows of a two-way scan clearly share features.
   std::optional<int64_t> best_lag() const {
     photons_IntOrNone lag;
     detail::check(photons_try_LagMeter_best_lag(nullptr, meter_.get(), &lag));

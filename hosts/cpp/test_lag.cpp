@@ -61,6 +61,11 @@ static void nor_does_an_even_sample() {
   }
 }
 
+static void nor_does_one_whose_light_changes_only_between_rows() {
+  EXPECT(!answer([](double, double y) { return Glow{y < 0.5 ? 0.5 : 0.05, 2000}; }, 40));
+  EXPECT(!answer([](double, double y) { return Glow{y, 2000}; }, 40));
+}
+
 static Microscope::Sample dim_cells(double light) {
   return [=](double x, double y) {
     Glow glow = cells(x, y);
@@ -70,6 +75,7 @@ static Microscope::Sample dim_cells(double light) {
 
 static void dim_cells_get_an_answer_from_enough_frames() {
   EXPECT(is_near(answer(dim_cells(0.1), 40), 40));
+  EXPECT(!answer(dim_cells(0.01), 40));
   EXPECT(is_near(answer(dim_cells(0.01), 40, 16), 40));
 }
 
@@ -120,6 +126,7 @@ int main() {
   an_edge_that_only_one_direction_sees_gives_no_wrong_lag();
   a_thin_line_beyond_the_range_gets_no_answer();
   nor_does_an_even_sample();
+  nor_does_one_whose_light_changes_only_between_rows();
   dim_cells_get_an_answer_from_enough_frames();
   cells_beyond_the_range_measure_its_end();
   the_right_lag_straightens_an_upright_line();
