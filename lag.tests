@@ -147,3 +147,27 @@ test "a slip before a line's start marker spoils it, if that's after its moved s
   frames = builder.push(frame_with([16_000, 16_390][..photons], start: 16_400))
   expect frames.map(frame => frame.is_flagged()) == [is_spoiled]
 }
+
+const within_the_lines = [110, 117, 170, 190]
+
+// Stops a scan as README.md says to, on a device that's gone dark.
+fn stop(edit builder: Builder) -> List<Frame> {
+  var frames = List<Frame>(), overflows = 0
+  while frames.is_empty() {
+    // The lag passes within the first.
+    expect overflows == 0
+    frames.append(builder.push([overflow]))
+    overflows += 1
+  }
+
+  frames + builder.finish()
+}
+
+test "a scan can be stopped though its last marker is lost, or the scanner stops partway" {
+  (records, lost) = each((7, 2), (4, 0))
+  var builder = lagging(5)
+  expect builder.push(frame_with(within_the_lines)[..records]).is_empty()
+  expect pictures(stop(edit builder)) == ["flagged, row 0: 110 117 - -"]
+  expect builder.tally()
+    == Tally { received: 2 + lost, placed: 2, discarded: Discards { missing_marker: lost } }
+}
