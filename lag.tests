@@ -1,10 +1,11 @@
 // Scans with a mirror that lags its markers. Each photon's delay is its time, so that a picture
 // shows where each one went.
 import ./accumulator { Accumulator }
-import ./device { line_end, line_start, overflow, photon }
+import ./device { line_end, line_start, overflow, photon, two_by_two }
 import ./frame { Frame }
 import ./photons { Builder }
 import ./scan { Lag, Scan }
+import ./scanner { Leg, play }
 import ./tally { Discards, Tally }
 
 fn lagging(lag_ticks: Lag) -> Builder {
@@ -151,11 +152,10 @@ test "a slip before a line's start marker spoils it, if that's after its moved s
 const within_the_lines = [110, 117, 170, 190]
 
 // Stops a scan as README.md says to, on a device that's gone dark.
-fn stop(edit builder: Builder) -> List<Frame> {
+fn stop(edit builder: Builder, max_overflows: Int) -> List<Frame> {
   var frames = List<Frame>(), overflows = 0
   while frames.is_empty() {
-    // The lag passes within the first.
-    expect overflows == 0
+    expect overflows < max_overflows
     frames.append(builder.push([overflow]))
     overflows += 1
   }
@@ -167,7 +167,27 @@ test "a scan can be stopped though its last marker is lost, or the scanner stops
   (records, lost) = each((7, 2), (4, 0))
   var builder = lagging(5)
   expect builder.push(frame_with(within_the_lines)[..records]).is_empty()
-  expect pictures(stop(edit builder)) == ["flagged, row 0: 110 117 - -"]
+  expect pictures(stop(edit builder, max_overflows: 1)) == ["flagged, row 0: 110 117 - -"]
   expect builder.tally()
     == Tally { received: 2 + lost, placed: 2, discarded: Discards { missing_marker: lost } }
+}
+
+test "any scan stops once the lag has passed, and loses nothing by it" (legs: List<Leg>, lag: Lag) {
+  lag_ticks = each(lag, 0, 1, 20_000)
+  version = each(legs, legs.map(leg => Leg { ..leg, fault: none }))
+  var builder = Builder(Scan { ..two_by_two, lag_ticks }), clock = 0, due = 0
+  for session in play(2, 0, version).sessions {
+    _ = builder.finish()
+    _ = builder.push(session.records)
+    clock = session.ended
+    due = if session.markers.last() is some(last) { last.time + lag_ticks } else { 0 }
+  }
+
+  // This one waits for longer than any lag.
+  var patient = copy builder
+  expected = patient.push([overflow; 8]) + patient.finish()
+
+  max_overflows = if due <= clock { 0 } else { due.ceil_div(16_384) - clock / 16_384 }
+  expect pictures(stop(edit builder, max_overflows)) == pictures(expected)
+  expect builder.tally() == patient.tally()
 }
