@@ -18,6 +18,7 @@ A marker's *moved time* is its own time plus the scan's lag.
 10. A loop over lines or pixels never reads freed memory, even if their source has no name.
 11. The meter gives no answer unless neighboring rows clearly share features at the best lag in its
     range. It keeps its frames either way.
+12. Once no marker is held, finishing loses no good frame. Asking whether one is held changes nothing.
 
 ## Other rules
 - Each line marker carries its row and a frame counter, since there's no frame marker.

@@ -112,9 +112,12 @@ turnaround or a line.
   frames report their markers' own times, and the three limits apply to those.
 - A marker takes effect once it has arrived and any record has brought the clock to its moved time.
 - **To stop a scan without losing its last frame,** stop the scanner but leave the device recording.
-  Keep pushing until that frame comes back, and only then call `finish`. Even in the dark, that's no
-  later than the first overflow record once the lag has passed. A marker that hasn't taken effect at
-  `finish` counts as never having arrived, so its frame is flagged or lost.
+  Push what it has recorded, keep pushing while `builder.holds_marker()`, and then call `finish`. A
+  marker is *held* until it takes effect, and asking changes nothing. While the clock runs, the wait
+  ends by the first overflow record once the lag has passed, even in the dark. The laser is the
+  clock, so stop it last, and give up waiting if it has failed.
+- A marker that hasn't taken effect at `finish` counts as never having arrived, so its frame is
+  flagged or lost.
 - So does a marker whose moved time is before 0, or before the clock's time at the last `finish`.
   With a negative lag, start recording at least that long before the first line.
 - A lost overflow record that shows between a marker's own and moved times spoils that marker's
@@ -182,6 +185,9 @@ claims take the records to mean.
   `finish`, none is waiting, and the returned frames hold all that were placed.
 - **A marker takes effect** as soon as it has arrived and the clock has reached its moved time,
   unless that's before 0 or the last `finish`. The rules below count only markers that took effect.
+- **`holds_marker` is true exactly when a marker has yet to take effect,** so it's false once the
+  clock has reached every moved time. Then no further photon or overflow record would complete a line
+  or a frame, and finishing loses no good frame.
 - **Every good line is returned once,** with its markers' own times and frame counter, and no other
   line is. A line is good if:
   - its row is in the image,

@@ -99,6 +99,24 @@ pub spec fn History.with_next_in_effect(self) -> History {
   History { ..self, pending: @pending[1..], markers: @markers + [seen] }
 }
 
+// **Safe to stop.** Once no marker is held, no wait would put another in effect, and so none would
+// complete a line or a frame.
+pub proof fn History.waiting_gains_nothing(self, records: [u32]) {
+  require @pending.is_empty() and every word in records { not 1 <= Int(word) / (1 << 30) <= 2 }
+  claim @after_all(records).pending.is_empty() and @after_all(records).markers == @markers
+
+  if not records.is_empty() { @waiting_gains_nothing(records[..records.size - 1]) }
+}
+
+// A record that brings the clock to every moved time leaves no marker held.
+pub proof fn History.waiting_ends(self) {
+  require every held in @pending { held.time + @scan.lag_ticks <= @now() }
+  claim @caught_up().pending.is_empty()
+  decreases @pending.size
+
+  if not @pending.is_empty() { @with_next_in_effect().waiting_ends() }
+}
+
 // A line runs from a row's start straight to its end, in the image and in a time that's trusted.
 pub spec fn History.would_end_line(self, next: Arrival) -> Bool {
   @markers.last() is some(last)

@@ -154,7 +154,7 @@ const within_the_lines = [110, 117, 170, 190]
 // Stops a scan as README.md says to, on a device that's gone dark.
 fn stop(edit builder: Builder, max_overflows: Int) -> List<Frame> {
   var frames = List<Frame>(), overflows = 0
-  while frames.is_empty() {
+  while builder.holds_marker() {
     expect overflows < max_overflows
     frames.append(builder.push([overflow]))
     overflows += 1
@@ -163,10 +163,26 @@ fn stop(edit builder: Builder, max_overflows: Int) -> List<Frame> {
   frames + builder.finish()
 }
 
+test "the last marker is held until the clock passes its moved time" {
+  var builder = lagging(5)
+  expect builder.push(frame_with(within_the_lines)).is_empty() and builder.holds_marker()
+  expect pictures(builder.push([overflow])) == ["whole, row 0: 110 117 - -, row 1: - 190 - 170"]
+  expect not builder.holds_marker()
+}
+
+test "no marker is held unless the lag is positive" {
+  var builder = lagging(each(0, -5))
+  for word in frame_with(within_the_lines) + [overflow] {
+    _ = builder.push([word])
+    expect not builder.holds_marker()
+  }
+}
+
 test "a scan can be stopped though its last marker is lost, or the scanner stops partway" {
-  (records, lost) = each((7, 2), (4, 0))
+  (records, is_held, lost) = each((7, false, 2), (4, true, 0))
   var builder = lagging(5)
   expect builder.push(frame_with(within_the_lines)[..records]).is_empty()
+  expect builder.holds_marker() == is_held
   expect pictures(stop(edit builder, max_overflows: 1)) == ["flagged, row 0: 110 117 - -"]
   expect builder.tally()
     == Tally { received: 2 + lost, placed: 2, discarded: Discards { missing_marker: lost } }

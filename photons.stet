@@ -132,6 +132,13 @@ export fn Builder.push(edit self, records: [u32]) -> List<Frame> {
   finished
 }
 
+// Returns whether a marker has arrived and has yet to take effect. `finish` would drop it.
+export fn Builder.holds_marker(self) -> Bool {
+  claim result == not @history.pending.is_empty()
+
+  not @pending.is_empty()
+}
+
 // Ends the scan. It drops the markers that haven't taken effect, discards the photons that are
 // still waiting, and returns the frame that was being scanned, if there was one. The clock and the
 // tally carry on if more records are pushed.

@@ -74,6 +74,7 @@ int main(int argc, char **argv) {
 
   // The last frame isn't whole until the clock has reached its last marker's moved time.
   accumulate(builder.push(microscope.read_to_end()));
+  while (builder.holds_marker()) accumulate(builder.push(microscope.read_idle()));
   accumulate(builder.finish());
 
   photons::Tally tally = builder.tally();

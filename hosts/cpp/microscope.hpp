@@ -73,6 +73,13 @@ class Microscope {
     return out;
   }
 
+  // Returns the records until the next overflow, once the scan has stopped.
+  std::vector<uint32_t> read_idle() {
+    std::vector<uint32_t> out;
+    while (out.empty()) fire({0, 0}, out);
+    return out;
+  }
+
  private:
   static double swing(double tick) { return -std::cos(std::numbers::pi * tick / ticks_per_sweep); }
   static double fill() { return -swing(margin); }

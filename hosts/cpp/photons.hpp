@@ -203,6 +203,9 @@ class Builder {
     });
   }
 
+  // Whether a marker has arrived and has yet to take effect. `finish` would drop it.
+  bool holds_marker() const { return photons_Builder_holds_marker(builder_.get()); }
+
   Tally tally() const { return photons_Builder_tally(builder_.get()); }
 
  private:

@@ -118,6 +118,18 @@ static void the_longest_lags_are_accepted() {
   }
 }
 
+static void a_scan_stops_once_no_marker_is_held() {
+  photons::Scan scan = two_by_two;
+  scan.lag_ticks = 20'000;
+  photons::Builder builder(scan);
+  EXPECT(!builder.holds_marker() && builder.push(one_frame).empty() && builder.holds_marker());
+
+  std::vector<uint32_t> idle = {overflow};
+  EXPECT(builder.push(idle).empty() && builder.holds_marker());
+  EXPECT(!photons::is_flagged(builder.push(idle).at(0)) && !builder.holds_marker());
+  EXPECT(builder.finish().empty());
+}
+
 static void an_accumulator_survives_a_misuse() {
   photons::Frames frames = photons::Builder(two_by_two).push(one_frame);
   photons::Accumulator sum(3, 2);
@@ -143,6 +155,7 @@ int main() {
   a_flagged_frame_is_not_accumulated();
   bad_settings_throw();
   the_longest_lags_are_accepted();
+  a_scan_stops_once_no_marker_is_held();
   an_accumulator_survives_a_misuse();
   a_meter_survives_a_misuse();
 }
