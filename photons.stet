@@ -32,6 +32,8 @@ pub type Builder {
   // **Counted once.**
   claim @counts.received == @counts.placed + @counts.waiting + @counts.discarded.total()
   claim @counts.waiting == @backlog.photon_count
+  // **Bounded.** However long the clock is stuck, only so many markers are held.
+  claim @pending.size <= 250_000
   // **True to the records.** Each part agrees with what they've said.
   claim identical(@backlog.scan, @history.scan) and @backlog.photons == @history.photons
   claim @timebase.last_overflow == 16_384 * @history.overflows and @timebase.tick == @history.tick
