@@ -19,6 +19,8 @@ A marker's *moved time* is its own time plus the scan's lag.
 11. The meter gives no answer unless neighboring rows clearly share features at the best lag in its
     range. It keeps its frames either way.
 12. Once no marker is held, finishing loses no good frame. Asking whether one is held changes nothing.
+13. However long the clock is stuck, memory stays bounded, every photon is counted once, and a frame
+    that lost a marker is flagged.
 
 ## Other rules
 - Each line marker carries its row and a frame counter, since there's no frame marker.

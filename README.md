@@ -120,6 +120,9 @@ turnaround or a line.
   flagged or lost.
 - So does a marker whose moved time is before 0, or before the clock's time at the last `finish`.
   With a negative lag, start recording at least that long before the first line.
+- **At most 250,000 markers are held,** which is more than any good scan needs. One that would make
+  more wait counts as never having arrived. That happens if the clock sticks, as it does when the
+  laser stops and the scanner runs on.
 - A lost overflow record that shows between a marker's own and moved times spoils that marker's
   line.
 
@@ -184,7 +187,8 @@ claims take the records to mean.
 - **Every photon is counted once:** in one pixel, under one discard reason, or as waiting. After
   `finish`, none is waiting, and the returned frames hold all that were placed.
 - **A marker takes effect** as soon as it has arrived and the clock has reached its moved time,
-  unless that's before 0 or the last `finish`. The rules below count only markers that took effect.
+  unless that's before 0 or the last `finish`, or it's lost to the limit on held markers. No more
+  than 250,000 are ever held. The rules below count only markers that took effect.
 - **`holds_marker` is true exactly when a marker has yet to take effect,** so it's false once the
   clock has reached every moved time. Then no further photon or overflow record would complete a line
   or a frame, and finishing loses no good frame.
@@ -266,5 +270,5 @@ with a factor of 1, which copies it. A 4096 × 4096 frame took under a second.
 
 A frame or an accumulator takes 40 bytes a pixel, and a meter takes 8, or 4 KB a row if that's more.
 A line that's still being scanned takes 24 for each pulse that had photons. A negative lag also
-holds the pulses within it. A positive one holds each marker until it takes effect, so a device that
-sends markers while its clock is stuck uses more and more memory until `finish`.
+holds the pulses within it. A positive one holds each marker until it takes effect, up to 250,000.
+Ten million markers on a stuck clock took 27 MB, with the flagged frames that then came back.

@@ -14,6 +14,7 @@ pub spec data SeenMarker { marker: Marker, time: Int, ends_line: Bool, is_late: 
 // What the records have said so far. Its lists go back to the last `finish`.
 pub spec data History {
   scan: Scan,
+  max_pending: Int = 250_000,
   overflows: Int = 0,
   tick: Int = 0,
   slips: Int = 0,
@@ -56,7 +57,7 @@ pub spec fn History.after(self, word: u32) -> History {
 }
 
 pub spec fn History.after_finish(self) -> History {
-  History { scan: @scan, overflows: @overflows, tick: @tick, slips: @slips, began: @now() }
+  History { ..self, began: @now(), slip_times: [], pending: [], markers: [], photons: [] }
 }
 
 pub spec fn History.with_overflow(self) -> History {
@@ -77,9 +78,11 @@ pub spec fn History.with_photon(self, delay: Int) -> History {
   History { ..self, photons: @photons + [Photon { time: @now(), delay }] }
 }
 
-// A marker whose moved time is before the stream began counts as never having arrived.
+// A marker counts as never having arrived if its moved time is before the stream began, or if it
+// would make too many wait.
 pub spec fn History.with_marker(self, marker: Marker) -> History {
   if @now() + @scan.lag_ticks < @began { return self }
+  if @scan.lag_ticks > 0 and @pending.size + 1 > @max_pending { return self }
   History { ..self, pending: @pending + [Arrival { marker, time: @now() }] }.caught_up()
 }
 

@@ -207,3 +207,12 @@ test "any scan stops once the lag has passed, and loses nothing by it" (legs: Li
   expect pictures(stop(edit builder, max_overflows)) == pictures(expected)
   expect builder.tally() == patient.tally()
 }
+
+test "the 250,000th marker is held, and the next never arrived" {
+  (strays, expected) =
+    each((249_996, "whole, row 0: - - - -, row 1: - - - -"), (249_997, "flagged, row 0: - - - -"))
+
+  var builder = lagging(1000)
+  expect builder.push(List.filled(strays, line_end(0, 0, 9)) + frame_with([])).is_empty()
+  expect pictures(stop(edit builder, max_overflows: 1)) == [expected]
+}

@@ -84,6 +84,17 @@ fn is_next(scan: Scan, before: Arrival, after: Arrival) -> Bool {
   may_end_frame and after.place == 0 and after.counter == (before.counter + 1) % 16
 }
 
+// Leaves out each marker that would make too many wait, as if it had never arrived.
+fn without_excess(scan: Scan, session: Session, max_held: Int) -> Session {
+  var markers = List<Arrival>()
+  for marker in session.markers {
+    waiting = (markers + [marker]).count(each => each.time + scan.lag_ticks > marker.time)
+    if waiting <= max_held { markers.push(marker) }
+  }
+
+  Session { ..session, markers }
+}
+
 // Returns the markers that took effect. The others count as never having arrived.
 fn in_effect(scan: Scan, session: Session) -> List<Arrival> {
   session.markers.filter(marker => session.began <= marker.time + scan.lag_ticks <= session.ended)
@@ -171,8 +182,8 @@ fn expected_tally(scan: Scan, truth: Truth) -> Tally {
   tally
 }
 
-fn build(scan: Scan, sessions: [Session], buffer_size: Int) -> (List<Picture>, Tally) {
-  var builder = Builder(scan), frames = List<Frame>()
+fn build(take builder: Builder, sessions: [Session], buffer_size: Int) -> (List<Picture>, Tally) {
+  var frames = List<Frame>()
   for session in sessions {
     for buffer in session.records.chunks(buffer_size) { frames.append(builder.push(buffer)) }
     frames.append(builder.finish())
@@ -182,8 +193,13 @@ fn build(scan: Scan, sessions: [Session], buffer_size: Int) -> (List<Picture>, T
 }
 
 // Returns the library's frames, having compared them and its tally with the model's.
-fn check(scan: Scan, truth: Truth, buffer_size: Int) -> List<Picture> {
-  (pictures, tally) = build(scan, truth.sessions, buffer_size)
+fn check(scan: Scan, sent: Truth, buffer_size: Int, max_held: Int = 250_000) -> List<Picture> {
+  (pictures, tally) = build(Builder.holding(max_held, scan), sent.sessions, buffer_size)
+  truth = Truth {
+    ..sent,
+    sessions: sent.sessions.map(each => without_excess(scan, each, max_held)),
+  }
+
   expect pictures == truth.sessions.flat_map(session => expected_pictures(scan, session))
   expect tally == expected_tally(scan, truth)
   pictures
@@ -228,6 +244,17 @@ test "any scan matches the model with any lag" (setup: Setup, legs: Legs, lag: L
     truth = play(height + rows_below, first_counter, version)
     for lag_ticks in lags_that_tie(legs) + [lag] {
       _ = check(Scan { ..scan, lag_ticks }, truth, size)
+    }
+  }
+}
+
+test "any scan matches the model when few markers can be held" (legs: Legs, lag: Lag, most: Few) {
+  height = each(1, 2)
+  intact = legs.map(leg => Leg { ..leg, fault: none })
+  stuck = legs.map(leg => Leg { ..leg, ticks: if leg.ticks % 3 == 0 { 20 } else { 0 } })
+  for version in [legs[..], intact[..], stuck[..]] {
+    for lag_ticks in lags_that_tie(legs) + [0, 20, 40, lag] {
+      _ = check(Scan { ..two_by_two, height, lag_ticks }, play(height, 0, version), 7, most)
     }
   }
 }
@@ -341,6 +368,6 @@ test "nonsense gives the same frames however it's cut" (strays: List<Stray>, buf
   })
 
   scan = Scan { ..two_by_two, lag_ticks: each(0, 10, -10, 20_000, -20_000) }
-  uncut = build(scan, [Session { records }], records.size + 1)
-  expect build(scan, [Session { records }], buffer_size) == uncut
+  uncut = build(Builder(scan), [Session { records }], records.size + 1)
+  expect build(Builder(scan), [Session { records }], buffer_size) == uncut
 }

@@ -15,6 +15,9 @@ import ./timebase { Time, Timebase }
 pub type Accumulator = accumulator.Accumulator
 pub type LagMeter = meter.LagMeter
 
+// A good scan has at most two markers on a tick, and so holds about 200,000 with the longest lag.
+const max_held_markers = 250_000
+
 // Turns one device's stream of records into frames.
 pub type Builder {
   timebase: Timebase,
@@ -22,6 +25,7 @@ pub type Builder {
   began: Time = 0,
   // The markers that have arrived, and whose moved times the clock has yet to reach.
   pending: Deque<TimedMarker>,
+  max_pending: Int,
   backlog: Backlog,
   framer: Framer,
   counts: Tally,
@@ -33,11 +37,11 @@ pub type Builder {
   claim @counts.received == @counts.placed + @counts.waiting + @counts.discarded.total()
   claim @counts.waiting == @backlog.photon_count
   // **Bounded.** However long the clock is stuck, only so many markers are held.
-  claim @pending.size <= 250_000
+  claim @pending.size <= @max_pending <= 250_000
   // **True to the records.** Each part agrees with what they've said.
   claim identical(@backlog.scan, @history.scan) and @backlog.photons == @history.photons
   claim @timebase.last_overflow == 16_384 * @history.overflows and @timebase.tick == @history.tick
-  claim @began == @history.began
+  claim @began == @history.began and @max_pending == @history.max_pending
   claim @counts.clock_slips == @history.slips and @backlog.last_slip == @history.slip_times.last()
   claim @pending.size == @history.pending.size and every at, held in @pending.into_list() {
     held.marker == @history.pending[at].marker and held.time == @history.pending[at].time
@@ -77,13 +81,21 @@ export fn Builder.new(settings: Scan) -> Builder {
   claim result.tally() == Tally {} and result.photons_returned() == 0
   claim identical(result.history, History { scan: settings })
 
+  Builder.holding(max_held_markers, settings)
+}
+
+// Tests use this to reach the limit on held markers with just a few.
+pub fn Builder.holding(max_pending: Int, settings: Scan) -> Builder {
+  require 1 <= max_pending <= max_held_markers
+
   Builder {
     timebase: Timebase(),
     pending: Deque(),
+    max_pending,
     backlog: Backlog(settings),
     framer: Framer(settings),
     counts: Tally {},
-    history: proof_only(History { scan: settings }),
+    history: proof_only(History { scan: settings, max_pending }),
   }
 }
 
@@ -230,7 +242,7 @@ fn Builder.add_marker(
   claim identical(@history, (old @history).with_marker(marker))
 
   time = @timebase.now()
-  if time + @backlog.scan.lag_ticks < @began { return }
+  if time + @backlog.scan.lag_ticks < @began or @pending.size == @max_pending { return }
 
   @pending.push_back(TimedMarker { marker, time })
   @history =
