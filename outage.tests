@@ -62,3 +62,31 @@ test "just the passes that lost no marker are unflagged" (height: Height, spells
   unflagged = frames.filter(each => not each.is_flagged())
   expect unflagged.map(each => each.first_marker_time()) == scanner.whole_passes
 }
+
+test "just the passes that a stuck clock spares are unflagged" {
+  (height, max_held) = (each(1, 2), each(1, 2, 3))
+
+  // These markers come on the same tick as the one before. They can span 16 frames.
+  (first, count) = (each(1..=4), each(0..=70))
+  var records = List<u32>(), spared = List<Int>(), now = 0, on_tick = 0
+  for pass in 0..48 {
+    var is_spared = true, began = 0
+    for place in 0..2 * height {
+      is_stuck = first <= 2 * height * pass + place < first + count
+      if not is_stuck { now += ticks_per_marker }
+      on_tick = if is_stuck { on_tick + 1 } else { 1 }
+      if place == 0 { began = now }
+
+      (frame, row, is_end) = (pass % 16, place / 2, place % 2 == 1)
+      records.push(if is_end { line_end(now, frame, row) } else { line_start(now, frame, row) })
+      if on_tick > max_held or (is_end and is_stuck) { is_spared = false }
+    }
+
+    if is_spared { spared.push(began) }
+  }
+
+  // With this lag, each tick's markers take effect before the next ones arrive.
+  var builder = Builder.holding(max_held, Scan { ..two_by_two, height, lag_ticks: 1 })
+  unflagged = builder.push(records + [overflow]).filter(each => not each.is_flagged())
+  expect unflagged.map(each => each.first_marker_time()) == spared
+}
