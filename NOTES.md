@@ -1,5 +1,11 @@
 # Notes
 
+## Open questions
+- A marker that's over the limit of 250,000 counts as never having arrived, and a frame that lost one
+  is flagged (rule 13). Those clash if a stuck clock drops 16 frames' markers, since the next can pass
+  for the first that was lost, and no time limit shows it. For now the flag wins: that marker is
+  dropped too, which can cost one good line of a flagged frame. Is that right?
+
 ## Rules that must always hold
 A marker's *moved time* is its own time plus the scan's lag.
 1. With any lag, every photon is in exactly one pixel, under one discard reason, or waiting.

@@ -122,7 +122,8 @@ turnaround or a line.
   With a negative lag, start recording at least that long before the first line.
 - **At most 250,000 markers are held,** which is more than any good scan needs. One that would make
   more wait counts as never having arrived. That happens if the clock sticks, as it does when the
-  laser stops and the scanner runs on.
+  laser stops and the scanner runs on. A frame that loses a marker this way is flagged: if the same
+  marker is the next to find room, as it can be 16 frames later, that's dropped too.
 - A lost overflow record that shows between a marker's own and moved times spoils that marker's
   line.
 
@@ -241,6 +242,8 @@ Besides the parts named above:
 - a pixel's brightness, binned or not
 - a frame's start time, where one flagged frame ends and the next begins, and that a flagged frame
   with no lines is returned at all
+- that a frame is flagged if it lost a marker to the limit, even when its counter comes round again
+- that the rest of the memory stays bounded while the clock is stuck
 - the discard reason at either end of a stream, and that photons leave `waiting` just when the marker
   after them takes effect
 - that it makes no difference how the records are cut into buffers

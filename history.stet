@@ -26,6 +26,8 @@ pub spec data History {
   pending: List<Arrival> = [],
   markers: List<SeenMarker> = [],
   photons: List<Photon> = [],
+  // The next marker of the latest one's frame, if that came and would have made too many wait.
+  missed: Marker? = none,
 }
 
 pub spec fn History.now(self) -> Int { 16_384 * @overflows + @tick }
@@ -57,7 +59,15 @@ pub spec fn History.after(self, word: u32) -> History {
 }
 
 pub spec fn History.after_finish(self) -> History {
-  History { ..self, began: @now(), slip_times: [], pending: [], markers: [], photons: [] }
+  History {
+    ..self,
+    began: @now(),
+    slip_times: [],
+    pending: [],
+    markers: [],
+    photons: [],
+    missed: none,
+  }
 }
 
 pub spec fn History.with_overflow(self) -> History {
@@ -79,11 +89,19 @@ pub spec fn History.with_photon(self, delay: Int) -> History {
 }
 
 // A marker counts as never having arrived if its moved time is before the stream began, or if it
-// would make too many wait.
+// would make too many wait. So does one that would pass for the marker that was missed.
 pub spec fn History.with_marker(self, marker: Marker) -> History {
-  if @now() + @scan.lag_ticks < @began { return self }
-  if @scan.lag_ticks > 0 and @pending.size + 1 > @max_pending { return self }
-  History { ..self, pending: @pending + [Arrival { marker, time: @now() }] }.caught_up()
+  if @now() + @scan.lag_ticks < @began or @missed == marker { return self }
+  if @pending.size < @max_pending { return @with_pending(marker).caught_up() }
+
+  is_next = @pending.last() is some(last)
+    and marker.frame == last.marker.frame
+    and position_of(marker) == position_of(last.marker) + 1
+  if is_next { History { ..self, missed: marker } } else { self }
+}
+
+pub spec fn History.with_pending(self, marker: Marker) -> History {
+  History { ..self, pending: @pending + [Arrival { marker, time: @now() }], missed: none }
 }
 
 // A marker takes effect once the clock has reached its moved time.

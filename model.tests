@@ -84,12 +84,22 @@ fn is_next(scan: Scan, before: Arrival, after: Arrival) -> Bool {
   may_end_frame and after.place == 0 and after.counter == (before.counter + 1) % 16
 }
 
-// Leaves out each marker that would make too many wait, as if it had never arrived.
+// Leaves out each marker that would make too many wait, as if it had never arrived, and any that
+// would hide such a gap in a frame.
 fn without_excess(scan: Scan, session: Session, max_held: Int) -> Session {
-  var markers = List<Arrival>()
+  var markers = List<Arrival>(), gap = List<Arrival>()
   for marker in session.markers {
     waiting = (markers + [marker]).count(each => each.time + scan.lag_ticks > marker.time)
-    if waiting <= max_held { markers.push(marker) }
+    hides_gap = markers.last() is some(last)
+      and (marker.counter, marker.place) == (last.counter, last.place + 1)
+      and gap.any(lost => (lost.counter, lost.place) == (marker.counter, marker.place))
+
+    if waiting > max_held or hides_gap {
+      gap.push(marker)
+    } else {
+      markers.push(marker)
+      gap.clear()
+    }
   }
 
   Session { ..session, markers }

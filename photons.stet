@@ -7,7 +7,7 @@ import ./line { are_true, end_times, lines_stay_true }
 import ./meter
 import ./record { Marker, Tick, decode, is_photon }
 import ./scan { Scan }
-import ./stretch { TimedMarker }
+import ./stretch { TimedMarker, follows }
 import ./tally { Tally }
 import ./timebase { Time, Timebase }
 
@@ -26,6 +26,8 @@ pub type Builder {
   // The markers that have arrived, and whose moved times the clock has yet to reach.
   pending: Deque<TimedMarker>,
   max_pending: Int,
+  // The next marker of the latest one's frame, if that came and there was no room for it.
+  missed: Marker? = none,
   backlog: Backlog,
   framer: Framer,
   counts: Tally,
@@ -37,11 +39,12 @@ pub type Builder {
   claim @counts.received == @counts.placed + @counts.waiting + @counts.discarded.total()
   claim @counts.waiting == @backlog.photon_count
   // **Bounded.** However long the clock is stuck, only so many markers are held.
-  claim @pending.size <= @max_pending <= 250_000
+  claim @pending.size <= @max_pending and 1 <= @max_pending <= 250_000
   // **True to the records.** Each part agrees with what they've said.
   claim identical(@backlog.scan, @history.scan) and @backlog.photons == @history.photons
   claim @timebase.last_overflow == 16_384 * @history.overflows and @timebase.tick == @history.tick
   claim @began == @history.began and @max_pending == @history.max_pending
+  claim @missed == @history.missed
   claim @counts.clock_slips == @history.slips and @backlog.last_slip == @history.slip_times.last()
   claim @pending.size == @history.pending.size and every at, held in @pending.into_list() {
     held.marker == @history.pending[at].marker and held.time == @history.pending[at].time
@@ -177,6 +180,7 @@ export fn Builder.finish(edit self) -> List<Frame> {
 
   @began = @timebase.now()
   @pending.clear()
+  @missed = none
   (reason, count) = @backlog.end_stream()
   @counts.discarded.add(reason, count)
   @counts.waiting = 0
@@ -242,11 +246,22 @@ fn Builder.add_marker(
   claim identical(@history, (old @history).with_marker(marker))
 
   time = @timebase.now()
-  if time + @backlog.scan.lag_ticks < @began or @pending.size == @max_pending { return }
+  if time + @backlog.scan.lag_ticks < @began { return }
 
+  // A stuck clock hides a gap from the time limits, so a marker from 16 frames later could pass for
+  // the missed one, and leave its frame unflagged.
+  if @missed == marker { return }
+
+  if @pending.size == @max_pending {
+    last = @pending[@pending.size - 1].marker
+    if marker.frame == last.frame and follows(@backlog.scan, last, marker) { @missed = marker }
+    @history = proof_only(@history.with_marker(marker))
+    return
+  }
+
+  @missed = none
   @pending.push_back(TimedMarker { marker, time })
-  @history =
-    proof_only(History { ..@history, pending: @history.pending + [Arrival { marker, time }] })
+  @history = proof_only(@history.with_pending(marker))
   @catch_up(edit finished, since)
 }
 

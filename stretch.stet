@@ -80,7 +80,7 @@ fn reason_beyond(outermost: Marker, expected: Edge) -> DiscardReason {
 }
 
 // Returns whether the scanner would send one marker straight after the other.
-fn follows(scan: Scan, before: Marker, after: Marker) -> Bool {
+pub fn follows(scan: Scan, before: Marker, after: Marker) -> Bool {
   if before.edge == :start { return after == Marker { ..before, edge: :end } }
 
   is_next_row = after.frame == before.frame and after.row == before.row + 1
