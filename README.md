@@ -17,7 +17,7 @@ one marker on the way, prints the lag and the tally, and saves a picture.
 
 ## Call it
 
-Include hosts/cpp/photons.hpp, which wraps the generated out/photons.h.
+Include hosts/cpp/photons.hpp, which wraps the generated out/photons.h, and needs view.hpp beside it.
 
 ```cpp
 photons::Builder builder({
@@ -249,13 +249,14 @@ Besides the parts named above:
 - that it makes no difference how the records are cut into buffers
 - that good settings and binning factors are accepted
 - the C++ code, on a simulated resonant microscope. On one 256 × 256 frame of the demo's cells, the
-  measured lag is within 2 ticks.
+  measured lag is within 2 ticks. Views are kept and read after their sources are gone, with all
+  freed memory wiped.
 
 The builder is compared with a plain model, with and without a lag, on scans that lose or repeat
 markers, send stray ones, lose overflow records and whole frames, restart, wrap the frame counter,
-run below the image and go on after `finish`. Another test checks the flags against what a scanner
-really did, through outages and restarts of any length. Binning is compared with blocks that are
-added up by hand, in frames that may lack rows.
+run below the image, go over the limit on held markers and go on after `finish`. Other tests check
+the flags against what a scanner really did, through outages, restarts and a stuck clock. Binning is
+compared with blocks that are added up by hand, in frames that may lack rows.
 
 ### Checked at run time
 
@@ -274,4 +275,8 @@ with a factor of 1, which copies it. A 4096 × 4096 frame took under a second.
 A frame or an accumulator takes 40 bytes a pixel, and a meter takes 8, or 4 KB a row if that's more.
 A line that's still being scanned takes 24 for each pulse that had photons. A negative lag also
 holds the pulses within it. A positive one holds each marker until it takes effect, up to 250,000.
-Ten million markers on a stuck clock took 27 MB, with the flagged frames that then came back.
+Ten million markers on a stuck clock took 27 MB, with the flagged frames that then came back, or
+68 MB if each marker began a frame.
+
+Reading a frame takes no copy, and `photons::pixels(line)[x]` is as quick as a span. `sum.row(y)`
+calls the library, so call it once for each row and not for each pixel.
