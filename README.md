@@ -231,6 +231,8 @@ frame that isn't flagged:
 - If lost markers resume at the same place in a later pass, with the same counter, only your time
   limits keep the two passes apart. That can fail if they're loose, or if the overflow records were
   lost too.
+- The same goes for a scan that's restarted while a stuck clock keeps the builder at its limit on held
+  markers. The repeated markers that it drops look like strays.
 - If an overflow record is lost and no tick goes back, later times are too early. That takes 16,384
   ticks without a record. Between a line's markers, it misplaces the line's photons unless
   `min_line_ticks` catches it. With a lag, a loss just outside them can put other photons in the
