@@ -19,7 +19,8 @@ type Overlap {
   backward: F64 = 0.0,
   squares: F64 = 0.0,
   products: F64 = 0.0,
-  // What `products` would be if each row were even, at its own average.
+  // What those two would be if each row were even, at its own average.
+  even_squares: F64 = 0.0,
   even_products: F64 = 0.0,
 }
 
@@ -40,19 +41,26 @@ fn Overlap.add(edit self, forward: [F64], backward: [F64], shift: Int) {
   @size += until - from
   @forward += forward_light
   @backward += backward_light
+  @even_squares += (forward_light.powi(2) + backward_light.powi(2)) / F64(until - from)
   @even_products += forward_light * backward_light / F64(until - from)
-}
-
-fn Overlap.score(self) -> F64 {
-  if @size == 0 { 0.0 } else { @concordance(@forward * @backward / F64(@size)) }
 }
 
 // Returns Lin's concordance correlation: 1 if each pair is equal, and 0 if they're unrelated. A
 // plain difference would be least wherever a shift slides the features out of the overlap.
-fn Overlap.concordance(self, unrelated_products: F64) -> F64 {
-  by_chance = 2.0 * unrelated_products
-  spread = @squares - by_chance
-  if spread > min_variance * @squares { (2.0 * @products - by_chance) / spread } else { 0.0 }
+fn Overlap.score(self) -> F64 {
+  if @size == 0 { return 0.0 }
+
+  by_chance = 2.0 * @forward * @backward / F64(@size)
+  @part_of(2.0 * @products - by_chance, @squares - by_chance)
+}
+
+// Returns what the score would be if each row's average were taken from it.
+fn Overlap.score_along_rows(self) -> F64 {
+  @part_of(2.0 * (@products - @even_products), @squares - @even_squares)
+}
+
+fn Overlap.part_of(self, common: F64, spread: F64) -> F64 {
+  if spread > min_variance * @squares { common / spread } else { 0.0 }
 }
 
 // The overlap at each whole shift from -reach to reach.
@@ -88,7 +96,7 @@ pub fn Agreement.at(self, shift: F64) -> F64 {
 pub fn Agreement.is_clear_at(self, shift: F64) -> Bool {
   overlap = @overlaps[@reach + nearest(shift)]
   score = overlap.score()
-  score >= min_score and overlap.concordance(overlap.even_products) >= min_part_along_rows * score
+  score >= min_score and overlap.score_along_rows() >= min_part_along_rows * score
 }
 
 fn nearest(shift: F64) -> Int { shift.round().to_int() else panic("a shift is finite") }

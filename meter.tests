@@ -114,6 +114,11 @@ test "nor if they differ only in brightness" {
   expect measured([frame]) is none
 }
 
+test "a bright band doesn't hide a thin line below it" {
+  scan = Scan { ..two_way, height: 16, motion: :sine(0.9) }
+  expect is_near(measured([scanned(scan, 16, (x, row) => row < 8 or 0.525 < x < 0.55)]), 16)
+}
+
 test "a meter with no answer keeps its frames, and more may bring one" {
   var meter = LagMeter(two_way)
   meter.add(scanned(two_way, 30, (x, row) => if row % 2 == 0 { x < 0.2 } else { x > 0.99 }))
