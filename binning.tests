@@ -1,20 +1,13 @@
 import ./accumulator { Accumulator }
-import ./device { line_end, line_start, overflow, photon }
+import ./device { by_time, line_end, line_start, overflow, photon, timed_photon }
 import ./frame { Frame }
 import ./meter { LagMeter }
 import ./photons { Builder }
 import ./scan { Scan }
+import ./small_scan { row_markers, small_scan }
 import ./tally { Discards, Tally }
 
-const four_by_four = Scan {
-  width: 4,
-  height: 4,
-  motion: :linear,
-  is_bidirectional: true,
-  min_line_ticks: 30,
-  max_line_ticks: 50,
-  max_turnaround_ticks: 30,
-}
+const four_by_four = Scan { ..small_scan, height: 4 }
 
 // Each is a time and a delay. The one at 150 is in a turnaround.
 const arrivals: List<(Int, Int)> = [
@@ -32,17 +25,13 @@ const arrivals: List<(Int, Int)> = [
 
 // Returns one frame's records, without the start markers of the `lost` rows.
 fn records(scan: Scan, lost: [Int] = []) -> List<u32> {
-  var timed = arrivals.map(((time, delay)) => {
-    (time + scan.lag_ticks, photon(time + scan.lag_ticks, delay))
-  })
-
+  var timed = arrivals.map(((time, delay)) => timed_photon(time + scan.lag_ticks, delay))
   for row in 0..scan.height {
-    start = 100 + 60 * row
-    if not lost.has(row) { timed.push((start, line_start(start, 3, row))) }
-    timed.push((start + 40, line_end(start + 40, 3, row)))
+    markers = row_markers(row, frame: 3)
+    timed.extend(if lost.has(row) { markers[1..] } else { markers[..] })
   }
 
-  timed.sorted().map(record => record.1) + [overflow]
+  by_time(timed) + [overflow]
 }
 
 fn scanned(scan: Scan = four_by_four, lost: [Int] = []) -> Frame {

@@ -1,58 +1,19 @@
-// Scans with a mirror that lags its markers. Each photon's delay is its time, so that a picture
-// shows where each one went.
+// Scans with a mirror that lags its markers.
 import ./accumulator { Accumulator }
-import ./device { line_end, line_start, overflow, photon, two_by_two }
+import ./device { line_end, overflow, two_by_two }
 import ./frame { Frame }
 import ./photons { Builder }
 import ./scan { Lag, Scan }
-import ./scanner { Leg, play }
+import ./scanner { Leg, play, without_faults }
+import ./small_scan { frame_records, lagging, photon_at, pictures }
 import ./tally { Discards, Tally }
-
-fn lagging(lag_ticks: Lag) -> Builder {
-  Builder(Scan {
-    width: 4,
-    height: 2,
-    motion: :linear,
-    is_bidirectional: true,
-    min_line_ticks: 30,
-    max_line_ticks: 50,
-    max_turnaround_ticks: 30,
-    lag_ticks,
-  })
-}
-
-fn photon_at(time: Int) -> u32 { photon(time % 16_384, time) }
-
-// Returns one frame's markers among some photons, in time order and with no overflow records.
-fn frame_with(photons: [Int], start: Int = 100) -> List<u32> {
-  markers = [
-    (start, line_start(start % 16_384, 0, 0)),
-    (start + 40, line_end((start + 40) % 16_384, 0, 0)),
-    (start + 60, line_start((start + 60) % 16_384, 0, 1)),
-    (start + 100, line_end((start + 100) % 16_384, 0, 1)),
-  ]
-
-  (markers + photons.map(time => (time, photon_at(time)))).sorted().map(each => each.1)
-}
-
-// Returns each frame's flag, and its lines with the time of the photon in each pixel.
-fn pictures(frames: [Frame]) -> List<Text> {
-  frames.map(frame => {
-    rows = frame.whole_lines().map(line => {
-      times = line.pixels.map(pixel => if pixel.count == 0 { "-" } else { "{pixel.total_delay}" })
-      "row {line.row}: {times.join(" ")}"
-    })
-
-    "{if frame.is_flagged() { "flagged" } else { "whole" }}, {rows.join(", ")}"
-  })
-}
 
 const near_the_edges = [104, 105, 144, 145, 164, 165]
 
 test "a late mirror's frame waits for the clock to reach its moved end" {
   var builder = lagging(5)
   discarded = Discards { turnaround: 2, outside_scan: 1 }
-  expect builder.push(frame_with(near_the_edges)).is_empty()
+  expect builder.push(frame_records(near_the_edges)).is_empty()
   expect builder.tally() == Tally { received: 6, placed: 2, waiting: 1, discarded }
   expect builder.push([photon_at(204)]).is_empty()
   expect builder.tally() == Tally { received: 7, placed: 2, waiting: 2, discarded }
@@ -67,13 +28,13 @@ test "a late mirror's frame waits for the clock to reach its moved end" {
 
 test "an overflow moves the clock too" {
   var builder = lagging(5)
-  _ = builder.push(frame_with(near_the_edges))
+  _ = builder.push(frame_records(near_the_edges))
   expect pictures(builder.push([overflow])) == ["whole, row 0: 105 - - 144, row 1: - - - 165"]
 }
 
 test "a marker that hasn't taken effect at the finish never arrived" {
   var builder = lagging(5), sum = Accumulator(4, 2)
-  _ = builder.push(frame_with(near_the_edges) + [photon_at(204)])
+  _ = builder.push(frame_records(near_the_edges) + [photon_at(204)])
   frames = builder.finish()
   expect pictures(frames) == ["flagged, row 0: 105 - - 144"]
   expect sum.add(frames[0]) fails :flagged
@@ -85,14 +46,14 @@ test "a marker that hasn't taken effect at the finish never arrived" {
 
 test "a lag may be longer than a line" {
   var builder = lagging(70)
-  expect builder.push(frame_with([169, 170, 209, 210, 230, 269])).is_empty()
+  expect builder.push(frame_records([169, 170, 209, 210, 230, 269])).is_empty()
   expect pictures(builder.push([overflow])) == ["whole, row 0: 170 - - 209, row 1: 269 - - 230"]
   expect builder.tally()
     == Tally { received: 6, placed: 4, discarded: Discards { turnaround: 1, outside_scan: 1 } }
 }
 
 test "a slip after a line's end marker spoils it, unless its moved end has been reached" {
-  records = frame_with([16_360, 16_386, 16_420, 16_460], start: 16_340)
+  records = frame_records([16_360, 16_386, 16_420, 16_460], start: 16_340)
   tally = Tally { received: 4, waiting: 1, clock_slips: 1 }
 
   var spoiled = lagging(10)
@@ -106,13 +67,13 @@ test "a slip after a line's end marker spoils it, unless its moved end has been 
 
 test "one slip spoils every line that's still waiting for its moved end" {
   var builder = lagging(200)
-  frames = builder.push(frame_with([16_390], start: 16_260) + [overflow])
+  frames = builder.push(frame_records([16_390], start: 16_260) + [overflow])
   expect frames.map(frame => (frame.is_flagged(), frame.whole_lines().size)) == [(true, 0)]
 }
 
 test "an early mirror's frame comes back with its last marker" {
   var builder = lagging(-5)
-  frames = builder.push(frame_with([94, 95, 134, 135, 154, 155, 194, 195]))
+  frames = builder.push(frame_records([94, 95, 134, 135, 154, 155, 194, 195]))
   expect pictures(frames) == ["whole, row 0: 95 - - 134, row 1: 194 - - 155"]
 
   discarded = Discards { turnaround: 2, outside_scan: 1 }
@@ -120,11 +81,11 @@ test "an early mirror's frame comes back with its last marker" {
 }
 
 test "a marker whose moved time is before 0 never arrived" {
-  expect pictures(lagging(-100).push(frame_with([10, 60])))
+  expect pictures(lagging(-100).push(frame_records([10, 60])))
     == ["whole, row 0: - 10 - -, row 1: - - - 60"]
 
   var builder = lagging(-101)
-  frames = builder.push(frame_with([10, 60]))
+  frames = builder.push(frame_records([10, 60]))
   expect pictures(frames) == ["flagged, row 1: - - - 60"] and frames[0].first_marker_time() == 140
   expect builder.tally()
     == Tally { received: 2, placed: 1, discarded: Discards { missing_marker: 1 } }
@@ -137,7 +98,7 @@ test "nor did one whose moved time is before the last finish" {
   var builder = lagging(-20)
   _ = builder.push([photon_at(finished_at)])
   _ = builder.finish()
-  expect pictures(builder.push(frame_with([90]))) == [expected]
+  expect pictures(builder.push(frame_records([90]))) == [expected]
 }
 
 test "a slip before a line's start marker spoils it, if that's after its moved start" {
@@ -145,7 +106,7 @@ test "a slip before a line's start marker spoils it, if that's after its moved s
   (lag, photons, is_spoiled) = each((-10, 2, false), (-11, 2, true), (0, 1, false), (-1, 1, true))
 
   var builder = lagging(lag)
-  frames = builder.push(frame_with([16_000, 16_390][..photons], start: 16_400))
+  frames = builder.push(frame_records([16_000, 16_390][..photons], start: 16_400))
   expect frames.map(frame => frame.is_flagged()) == [is_spoiled]
 }
 
@@ -165,14 +126,14 @@ fn stop(edit builder: Builder, max_overflows: Int) -> List<Frame> {
 
 test "the last marker is held until the clock passes its moved time" {
   var builder = lagging(5)
-  expect builder.push(frame_with(within_the_lines)).is_empty() and builder.holds_marker()
+  expect builder.push(frame_records(within_the_lines)).is_empty() and builder.holds_marker()
   expect pictures(builder.push([overflow])) == ["whole, row 0: 110 117 - -, row 1: - 190 - 170"]
   expect not builder.holds_marker()
 }
 
 test "no marker is held unless the lag is positive" {
   var builder = lagging(each(0, -5))
-  for word in frame_with(within_the_lines) + [overflow] {
+  for word in frame_records(within_the_lines) + [overflow] {
     _ = builder.push([word])
     expect not builder.holds_marker()
   }
@@ -181,7 +142,7 @@ test "no marker is held unless the lag is positive" {
 test "a scan can be stopped though its last marker is lost, or the scanner stops partway" {
   (records, is_held, lost) = each((7, false, 2), (4, true, 0))
   var builder = lagging(5)
-  expect builder.push(frame_with(within_the_lines)[..records]).is_empty()
+  expect builder.push(frame_records(within_the_lines)[..records]).is_empty()
   expect builder.holds_marker() == is_held
   expect pictures(stop(edit builder, max_overflows: 1)) == ["flagged, row 0: 110 117 - -"]
   expect builder.tally()
@@ -190,7 +151,7 @@ test "a scan can be stopped though its last marker is lost, or the scanner stops
 
 test "any scan stops once the lag has passed, and loses nothing by it" (legs: List<Leg>, lag: Lag) {
   lag_ticks = each(lag, 0, 1, 20_000)
-  version = each(legs, legs.map(leg => Leg { ..leg, fault: none }))
+  version = each(legs, without_faults(legs))
   var builder = Builder(Scan { ..two_by_two, lag_ticks }), clock = 0, due = 0
   for session in play(2, 0, version).sessions {
     _ = builder.finish()
@@ -213,7 +174,7 @@ test "the 250,000th marker is held, and the next never arrived" {
     each((249_996, "whole, row 0: - - - -, row 1: - - - -"), (249_997, "flagged, row 0: - - - -"))
 
   var builder = lagging(1000)
-  expect builder.push(List.filled(strays, line_end(0, 0, 9)) + frame_with([])).is_empty()
+  expect builder.push(List.filled(strays, line_end(0, 0, 9)) + frame_records([])).is_empty()
   expect pictures(stop(edit builder, max_overflows: 1)) == [expected]
 }
 
@@ -225,7 +186,7 @@ test "a frame is flagged if the limit drops its own marker, but not if it drops 
 
   // The strays make room just before the frame's last marker.
   var builder = lagging(200)
-  markers = frame_with([])
+  markers = frame_records([])
   _ = builder.push(List.filled(249_997, line_end(0, 0, 9)) + markers[..3] + [dropped, markers[3]])
   expect pictures(stop(edit builder, max_overflows: 1)) == [expected]
 }

@@ -1,4 +1,6 @@
-import ./device { line_end, line_start, overflow, photon }
+import ./device {
+  Timed, by_time, line_end, line_start, overflow, photon, timed_end, timed_photon, timed_start,
+}
 import ./photons { Builder }
 import ./scan { Motion }
 
@@ -17,27 +19,23 @@ fn bars(x: F64, _row: Int) -> Bool { 0.04 < x < 0.1 or 0.31 < x < 0.33 or 0.6 < 
 
 // Scans a frame with a mirror that really lags by `lag`. Each row has an overflow period to itself.
 fn scanned(scan: Scan, lag: Int, is_lit: fn(F64, Int) -> Bool, ticks: Int = 1600) -> Frame {
-  var records = List<(Int, u32)>()
+  // The overflows are listed first, since each comes before any other record of its tick.
+  var records =
+    List.filled_by(scan.height + 16, at => Timed { time: 16_384 * (at + 1), word: overflow })
   for row in 0..scan.height {
     start = 16_384 * (row + 8) + 100
-    records.push((start, line_start(start % 16_384, 0, row)))
-    records.push((start + ticks, line_end((start + ticks) % 16_384, 0, row)))
+    records += [timed_start(start, 0, row), timed_end(start + ticks, 0, row)]
     for tick in 0..ticks {
       // Both run from -1 to 1 along the line.
       time = F64(2 * tick + 1) / F64(ticks) - 1.0
       position = if scan.motion is :sine(fill) { (time * fill.asin()).sin() / fill } else { time }
       x = (1.0 + if scan.is_bidirectional and row % 2 == 1 { -position } else { position }) / 2.0
-      if is_lit(x, row) {
-        records.push((start + lag + tick, photon((start + lag + tick) % 16_384)))
-      }
+      if is_lit(x, row) { records.push(timed_photon(start + lag + tick)) }
     }
   }
 
-  // An overflow comes before any other record of its tick.
-  var in_order = List.filled_by(scan.height + 16, at => (16_384 * (at + 1), overflow)) + records
-  in_order.sort_by(record => record.0)
   var builder = Builder(scan)
-  builder.push(in_order.map(record => record.1))[0]
+  builder.push(by_time(records))[0]
 }
 
 fn measured(frames: [Frame]) -> Lag? {

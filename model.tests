@@ -7,7 +7,7 @@ import ./photons { Builder }
 import ./pixel { Pixel }
 import ./record { FrameCounter, Row }
 import ./scan { Lag, Motion, Scan }
-import ./scanner { Arrival, Fault, Leg, Session, Truth, play }
+import ./scanner { Arrival, Fault, Leg, Session, Truth, play, without_faults }
 import ./tally { Tally }
 import ./timebase { Time }
 
@@ -219,16 +219,21 @@ type Legs = List<Leg> where it.size <= 40
 type RowsBelow = Int where 0 <= it <= 2
 data Setup { width: Few, height: Few, rows_below: RowsBelow, first_counter: FrameCounter }
 
+// Most generated scans have so many faults that they have few lines. So this returns the legs as
+// they are, with no faults, and with just every fifth leg's.
+fn versions(legs: [Leg]) -> List<List<Leg>> {
+  intact = without_faults(legs)
+  sparse = List.filled_by(legs.size, at => if at % 5 == 3 { legs[at] } else { intact[at] })
+  [legs, intact, sparse]
+}
+
 test "any scan matches the model" (setup: Setup, legs: Legs, buffer_size: Few) {
   Setup { width, height, rows_below, first_counter } = setup
   motion = each(Motion.linear, Motion.sine(0.5), Motion.sine(0.999))
   scan = Scan { ..two_by_two, width, height, motion, min_line_ticks: 2, max_line_ticks: 30_000 }
 
-  // Most generated scans have so many faults that they have few lines.
-  intact = legs.map(leg => Leg { ..leg, fault: none })
-  sparse = List.filled_by(legs.size, at => if at % 5 == 3 { legs[at] } else { intact[at] })
   lossy = legs.map(leg => Leg { ..leg, fault: leg.fault.map(_ => Fault.loses_marker) })
-  for version in [legs[..], intact[..], sparse[..], lossy[..]] {
+  for version in versions(legs) + [lossy] {
     truth = play(height + rows_below, first_counter, version)
     _ = check(scan, truth, buffer_size)
     _ = check(Scan { ..scan, is_bidirectional: false }, truth, buffer_size)
@@ -248,9 +253,7 @@ test "any scan matches the model with any lag" (setup: Setup, legs: Legs, lag: L
     each((Motion.linear, true), (Motion.sine(0.9), true), (Motion.linear, false))
   scan = Scan { ..two_by_two, width, height, motion, is_bidirectional, max_line_ticks: 30_000 }
 
-  intact = legs.map(leg => Leg { ..leg, fault: none })
-  sparse = List.filled_by(legs.size, at => if at % 5 == 3 { legs[at] } else { intact[at] })
-  for version in [legs[..], intact[..], sparse[..]] {
+  for version in versions(legs) {
     truth = play(height + rows_below, first_counter, version)
     for lag_ticks in lags_that_tie(legs) + [lag] {
       _ = check(Scan { ..scan, lag_ticks }, truth, size)
@@ -260,9 +263,8 @@ test "any scan matches the model with any lag" (setup: Setup, legs: Legs, lag: L
 
 test "any scan matches the model when few markers can be held" (legs: Legs, lag: Lag, most: Few) {
   height = each(1, 2)
-  intact = legs.map(leg => Leg { ..leg, fault: none })
   stuck = legs.map(leg => Leg { ..leg, ticks: if leg.ticks % 3 == 0 { 20 } else { 0 } })
-  for version in [legs[..], intact[..], stuck[..]] {
+  for version in versions(legs) + [stuck] {
     for lag_ticks in lags_that_tie(legs) + [0, 20, 40, lag] {
       _ = check(Scan { ..two_by_two, height, lag_ticks }, play(height, 0, version), 7, most)
     }

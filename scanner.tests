@@ -17,6 +17,8 @@ pub type Fault =
 // time, both ends included, so they can share a tick with either marker.
 pub data Leg { ticks: Ticks, photons: List<(Ticks, u16)>, fault: Fault? = none }
 
+pub fn without_faults(legs: [Leg]) -> List<Leg> { legs.map(leg => Leg { ..leg, fault: none }) }
+
 // A marker that arrived. Its `place` is how many come before it in a whole frame, and `slips` is
 // how many lost overflow records had shown by then.
 pub data Arrival { counter: Int, place: Int, time: Int, slips: Int }

@@ -1,14 +1,7 @@
 import ./record { FrameCounter, Row }
+import ./small_scan { small_scan }
 
-const three_rows = Scan {
-  width: 4,
-  height: 3,
-  motion: :linear,
-  is_bidirectional: true,
-  min_line_ticks: 30,
-  max_line_ticks: 50,
-  max_turnaround_ticks: 45,
-}
+const three_rows = Scan { ..small_scan, height: 3, max_turnaround_ticks: 45 }
 
 fn start(frame: FrameCounter, row: Row) -> Marker { Marker { edge: :start, frame, row } }
 fn end(frame: FrameCounter, row: Row) -> Marker { Marker { edge: :end, frame, row } }
