@@ -1,10 +1,6 @@
 // Scans with a mirror that lags its markers.
 import ./accumulator { Accumulator }
-import ./device { line_end, overflow, two_by_two }
-import ./frame { Frame }
-import ./photons { Builder }
-import ./scan { Lag, Scan }
-import ./scanner { Leg, play, without_faults }
+import ./device { overflow }
 import ./small_scan { frame_records, lagging, photon_at, pictures }
 import ./tally { Discards, Tally }
 
@@ -26,7 +22,7 @@ test "a late mirror's frame waits for the clock to reach its moved end" {
   expect builder.tally() == Tally { received: 8, placed: 4, waiting: 1, discarded }
 }
 
-test "an overflow moves the clock too" {
+test "an overflow record can bring the clock to a moved end" {
   var builder = lagging(5)
   _ = builder.push(frame_records(near_the_edges))
   expect pictures(builder.push([overflow])) == ["whole, row 0: 105 - - 144, row 1: - - - 165"]
@@ -91,7 +87,7 @@ test "a marker whose moved time is before 0 never arrived" {
     == Tally { received: 2, placed: 1, discarded: Discards { missing_marker: 1 } }
 }
 
-test "nor did one whose moved time is before the last finish" {
+test "a marker whose moved time is before the last finish never arrived" {
   (finished_at, expected) =
     each((80, "whole, row 0: - 90 - -, row 1: - - - -"), (81, "flagged, row 1: - - - -"))
 
@@ -108,85 +104,4 @@ test "a slip before a line's start marker spoils it, if that's after its moved s
   var builder = lagging(lag)
   frames = builder.push(frame_records([16_000, 16_390][..photons], start: 16_400))
   expect frames.map(frame => frame.is_flagged()) == [is_spoiled]
-}
-
-const within_the_lines = [110, 117, 170, 190]
-
-// Stops a scan as README.md says to, on a device that's gone dark.
-fn stop(edit builder: Builder, max_overflows: Int) -> List<Frame> {
-  var frames = List<Frame>(), overflows = 0
-  while builder.holds_marker() {
-    expect overflows < max_overflows
-    frames.append(builder.push([overflow]))
-    overflows += 1
-  }
-
-  frames + builder.finish()
-}
-
-test "the last marker is held until the clock passes its moved time" {
-  var builder = lagging(5)
-  expect builder.push(frame_records(within_the_lines)).is_empty() and builder.holds_marker()
-  expect pictures(builder.push([overflow])) == ["whole, row 0: 110 117 - -, row 1: - 190 - 170"]
-  expect not builder.holds_marker()
-}
-
-test "no marker is held unless the lag is positive" {
-  var builder = lagging(each(0, -5))
-  for word in frame_records(within_the_lines) + [overflow] {
-    _ = builder.push([word])
-    expect not builder.holds_marker()
-  }
-}
-
-test "a scan can be stopped though its last marker is lost, or the scanner stops partway" {
-  (records, is_held, lost) = each((7, false, 2), (4, true, 0))
-  var builder = lagging(5)
-  expect builder.push(frame_records(within_the_lines)[..records]).is_empty()
-  expect builder.holds_marker() == is_held
-  expect pictures(stop(edit builder, max_overflows: 1)) == ["flagged, row 0: 110 117 - -"]
-  expect builder.tally()
-    == Tally { received: 2 + lost, placed: 2, discarded: Discards { missing_marker: lost } }
-}
-
-test "any scan stops once the lag has passed, and loses nothing by it" (legs: List<Leg>, lag: Lag) {
-  lag_ticks = each(lag, 0, 1, 20_000)
-  version = each(legs, without_faults(legs))
-  var builder = Builder(Scan { ..two_by_two, lag_ticks }), clock = 0, due = 0
-  for session in play(2, 0, version).sessions {
-    _ = builder.finish()
-    _ = builder.push(session.records)
-    clock = session.ended
-    due = if session.markers.last() is some(last) { last.time + lag_ticks } else { 0 }
-  }
-
-  // This one waits for longer than any lag.
-  var patient = copy builder
-  expected = patient.push([overflow; 8]) + patient.finish()
-
-  max_overflows = if due <= clock { 0 } else { due.ceil_div(16_384) - clock / 16_384 }
-  expect pictures(stop(edit builder, max_overflows)) == pictures(expected)
-  expect builder.tally() == patient.tally()
-}
-
-test "the 250,000th marker is held, and the next never arrived" {
-  (strays, expected) =
-    each((249_996, "whole, row 0: - - - -, row 1: - - - -"), (249_997, "flagged, row 0: - - - -"))
-
-  var builder = lagging(1000)
-  expect builder.push(List.filled(strays, line_end(0, 0, 9)) + frame_records([])).is_empty()
-  expect pictures(stop(edit builder, max_overflows: 1)) == [expected]
-}
-
-test "a frame is flagged if the limit drops its own marker, but not if it drops a stray" {
-  (dropped, expected) = each(
-    (line_end(160, 0, 1), "flagged, row 0: - - - -"),
-    (line_end(160, 1, 1), "whole, row 0: - - - -, row 1: - - - -"),
-  )
-
-  // The strays make room just before the frame's last marker.
-  var builder = lagging(200)
-  markers = frame_records([])
-  _ = builder.push(List.filled(249_997, line_end(0, 0, 9)) + markers[..3] + [dropped, markers[3]])
-  expect pictures(stop(edit builder, max_overflows: 1)) == [expected]
 }

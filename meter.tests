@@ -107,7 +107,7 @@ test "there's no answer if the rows agree equally at every lag" {
   expect measured([scanned(scan, 7, (_, _) => true, ticks: 1024)]) is none
 }
 
-test "nor if they differ only in brightness" {
+test "there's no answer if the rows differ only in brightness" {
   frame = scanned(Scan { ..two_way, height: 16 }, 0, (_, row) => row < 8)
   expect measured([frame]) is none
 }

@@ -76,7 +76,7 @@ test "a lost overflow record that first shows on the end marker spoils its line 
     == Tally { received: 1, discarded: Discards { bad_timing: 1 }, clock_slips: 1 }
 }
 
-test "one that first shows on a start marker costs no line" {
+test "a lost overflow record that first shows on a start marker costs no line" {
   var builder = Builder(two_by_two)
   frames = builder.push([
     line_start(16_000, 0, 0),
@@ -89,7 +89,7 @@ test "one that first shows on a start marker costs no line" {
   expect builder.tally().clock_slips == 1
 }
 
-test "one that makes no tick go back is caught by limits that are less than an overflow apart" {
+test "limits that are less than an overflow apart catch a lost one that makes no tick go back" {
   // The line really takes a time within its limits. Only two of its three overflows arrive.
   ticks = each(40_001, 49_152, 56_383)
   var builder = Builder(Scan { ..two_by_two, min_line_ticks: 40_000, max_line_ticks: 56_383 })

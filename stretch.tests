@@ -23,7 +23,7 @@ test "the mirror turns around between rows and between frames" {
   expect between(end(15, 2), start(0, 0)) == :discard(:turnaround)
 }
 
-test "it turns around after a row below the image too" {
+test "the mirror turns around beside a row below the image" {
   expect between(end(0, 2), start(0, 3)) == :discard(:turnaround)
   expect between(end(0, 3), start(0, 4)) == :discard(:turnaround)
   expect between(end(0, each(3, 4095)), start(1, 0)) == :discard(:turnaround)
@@ -36,7 +36,7 @@ test "a turnaround has a time limit between two rows of the image, and nowhere e
   expect between(end(0, 2), each(start(1, 0), start(0, 3)), 1 << 40) == :discard(:turnaround)
 }
 
-test "any other pair of markers has lost one in between" {
+test "two markers that a scanner wouldn't send in turn have lost one in between" {
   (from, to) = each(
     (start(0, 0), start(0, 1)),
     (end(0, 0), end(0, 1)),
