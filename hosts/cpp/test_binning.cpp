@@ -4,20 +4,9 @@
 #include "cells.hpp"
 #include "expect.hpp"
 #include "microscope.hpp"
+#include "scans.hpp"
 
 using namespace records;
-
-static photons::Scan small_scan(int64_t width, int64_t height) {
-  return {
-      .width = width,
-      .height = height,
-      .motion = photons::linear(),
-      .is_bidirectional = true,
-      .min_line_ticks = 30,
-      .max_line_ticks = 50,
-      .max_turnaround_ticks = 30,
-  };
-}
 
 static photons::Frame small_frame(int64_t width = 4, int64_t height = 4) {
   std::vector<uint32_t> four_rows = {

@@ -18,7 +18,7 @@ static const photons::Scan two_by_two = {
     .max_turnaround_ticks = 20,
 };
 
-static const std::vector<uint32_t> one_frame = {
+static const std::vector<uint32_t> frame_records = {
     overflow,
     line_start(10, 5, 0), photon(11, 1000), photon(12, 2000), line_end(30, 5, 0),
     photon(35, 9000),
@@ -26,7 +26,7 @@ static const std::vector<uint32_t> one_frame = {
 };
 
 static void a_frame_outlives_its_builder() {
-  photons::Frames frames = photons::Builder(two_by_two).push(one_frame);
+  photons::Frames frames = photons::Builder(two_by_two).push(frame_records);
   EXPECT(frames.size() == 1);
 
   const photons::Frame &frame = *frames.begin();
@@ -41,7 +41,7 @@ static void a_frame_outlives_its_builder() {
 }
 
 static void a_view_reads_as_a_span_does() {
-  photons::Frame frame = photons::Builder(two_by_two).push(one_frame).at(0);
+  photons::Frame frame = photons::Builder(two_by_two).push(frame_records).at(0);
   auto lines = photons::lines(frame);
   EXPECT(lines.first(1).back().row == 0 && lines.last(1).front().row == 1);
   EXPECT(lines.subspan(1).size() == 1 && lines.subspan(2).empty());
@@ -55,7 +55,7 @@ static void a_frame_can_be_kept_for_later() {
   photons::Builder builder(two_by_two);
   std::vector<photons::Frame> kept;
   for (int i = 0; i < 3; i++) {
-    for (const auto &frame : builder.push(one_frame)) kept.push_back(frame);
+    for (const auto &frame : builder.push(frame_records)) kept.push_back(frame);
   }
 
   EXPECT(kept.size() == 3);
@@ -63,7 +63,7 @@ static void a_frame_can_be_kept_for_later() {
 }
 
 static void a_frame_that_was_moved_away_throws() {
-  photons::Frames frames = photons::Builder(two_by_two).push(one_frame);
+  photons::Frames frames = photons::Builder(two_by_two).push(frame_records);
   photons::Frame moved = std::move(frames[0]);
   photons::Accumulator sum(2, 2);
   EXPECT(throws([&] { photons::is_flagged(frames[0]); }) && throws([&] { sum.add(frames[0]); }));
@@ -71,7 +71,7 @@ static void a_frame_that_was_moved_away_throws() {
   EXPECT(photons::lines(frames[0]).empty());
 }
 
-static void so_does_an_accumulator() {
+static void an_accumulator_that_was_moved_away_throws() {
   static_assert(!std::is_copy_constructible_v<photons::Accumulator>);
   photons::Accumulator sum(2, 2), moved = std::move(sum);
   EXPECT(throws([&] { sum.row(0); }) && moved.row(0).size() == 2);
@@ -80,10 +80,10 @@ static void so_does_an_accumulator() {
 static void a_flagged_frame_is_not_accumulated() {
   photons::Builder builder(two_by_two);
   photons::Accumulator sum(2, 2);
-  for (const auto &frame : builder.push(one_frame)) EXPECT(sum.add(frame));
+  for (const auto &frame : builder.push(frame_records)) EXPECT(sum.add(frame));
 
   EXPECT(builder.push({}).size() == 0);
-  EXPECT(builder.push(std::span(one_frame).first(one_frame.size() - 1)).size() == 0);
+  EXPECT(builder.push(std::span(frame_records).first(frame_records.size() - 1)).size() == 0);
   photons::Frames cut = builder.finish();
   EXPECT(cut.size() == 1 && photons::is_flagged(*cut.begin()) && !sum.add(*cut.begin()));
   EXPECT(sum.frame_count() == 1 && sum.row(0)[0].count == 2);
@@ -114,7 +114,7 @@ static void the_longest_lags_are_accepted() {
   for (int64_t lag : {100'000, -100'000}) {
     photons::Scan scan = two_by_two;
     scan.lag_ticks = lag;
-    EXPECT(photons::Builder(scan).push(one_frame).size() == 0);
+    EXPECT(photons::Builder(scan).push(frame_records).size() == 0);
   }
 }
 
@@ -122,7 +122,7 @@ static void a_scan_stops_once_no_marker_is_held() {
   photons::Scan scan = two_by_two;
   scan.lag_ticks = 20'000;
   photons::Builder builder(scan);
-  EXPECT(!builder.holds_marker() && builder.push(one_frame).empty() && builder.holds_marker());
+  EXPECT(!builder.holds_marker() && builder.push(frame_records).empty() && builder.holds_marker());
 
   std::vector<uint32_t> idle = {overflow};
   EXPECT(builder.push(idle).empty() && builder.holds_marker());
@@ -131,7 +131,7 @@ static void a_scan_stops_once_no_marker_is_held() {
 }
 
 static void an_accumulator_survives_a_misuse() {
-  photons::Frames frames = photons::Builder(two_by_two).push(one_frame);
+  photons::Frames frames = photons::Builder(two_by_two).push(frame_records);
   photons::Accumulator sum(3, 2);
   EXPECT(throws([&] { sum.add(*frames.begin()); }));
   EXPECT(throws([&] { sum.row(2); }));
@@ -142,7 +142,7 @@ static void a_meter_survives_a_misuse() {
   photons::Scan lagging = two_by_two;
   lagging.lag_ticks = 1;
   photons::LagMeter meter(lagging);
-  EXPECT(throws([&] { meter.add(photons::Builder(two_by_two).push(one_frame)[0]); }));
+  EXPECT(throws([&] { meter.add(photons::Builder(two_by_two).push(frame_records)[0]); }));
   EXPECT(!meter.best_lag());
 }
 
@@ -151,7 +151,7 @@ int main() {
   a_view_reads_as_a_span_does();
   a_frame_can_be_kept_for_later();
   a_frame_that_was_moved_away_throws();
-  so_does_an_accumulator();
+  an_accumulator_that_was_moved_away_throws();
   a_flagged_frame_is_not_accumulated();
   bad_settings_throw();
   the_longest_lags_are_accepted();

@@ -4,34 +4,20 @@
 #include "cells.hpp"
 #include "expect.hpp"
 #include "microscope.hpp"
+#include "scans.hpp"
 
-static photons::Frame one_frame(Microscope &microscope, int setting, int lost_row = -1) {
-  photons::Builder builder(microscope.scan(setting));
-  std::vector<uint32_t> records = microscope.read_frame(lost_row), rest = microscope.read_to_end();
-  records.insert(records.end(), rest.begin(), rest.end());
-  return builder.push(records).at(0);
-}
+// The frames to measure: their width and height, the lag that's set, and how many there are.
+struct Trial {
+  int side = 512, lag_ticks = 0, frames = 1;
+};
 
-static int64_t measured(int lag, int setting) {
-  Microscope microscope(256, 256, cells, lag);
-  photons::LagMeter meter(microscope.scan(setting));
-  EXPECT(meter.add(one_frame(microscope, setting)));
-  return meter.best_lag().value();
-}
-
-static void one_frame_of_cells_gives_the_lag_to_within_two_ticks() {
-  for (int lag : {-200, -40, 0, 17, 200}) EXPECT(std::abs(measured(lag, 0) - lag) <= 2);
-  EXPECT(std::abs(measured(40, 30) - 40) <= 2);
-}
-
-// Measures frames of 512 by 512, with no lag set, and asks for the answer after each.
-static std::optional<int64_t> answer(Microscope::Sample sample, int lag, int frames = 1) {
-  Microscope microscope(512, 512, sample, lag);
-  photons::Builder builder(microscope.scan());
-  photons::LagMeter meter(microscope.scan());
+// Asks for the meter's answer after each frame, and returns the last.
+static std::optional<int64_t> measured(Microscope::Sample sample, int real_lag, Trial trial = {}) {
+  Microscope microscope(trial.side, trial.side, sample, real_lag);
+  photons::LagMeter meter(microscope.scan(trial.lag_ticks));
   std::optional<int64_t> latest;
-  for (int i = 0; i < frames; i++) {
-    EXPECT(meter.add(builder.push(microscope.read_frame()).at(0)));
+  for (const auto &frame : scan_frames(microscope, trial.lag_ticks, trial.frames)) {
+    EXPECT(meter.add(frame));
     latest = meter.best_lag();
   }
   return latest;
@@ -41,29 +27,34 @@ static bool is_near(std::optional<int64_t> lag, int truth) {
   return lag && std::abs(*lag - truth) <= 2;
 }
 
+static void one_frame_of_cells_gives_the_lag_to_within_two_ticks() {
+  for (int lag : {-200, -40, 0, 17, 200}) EXPECT(is_near(measured(cells, lag, {.side = 256}), lag));
+  EXPECT(is_near(measured(cells, 40, {.side = 256, .lag_ticks = 30}), 40));
+}
+
 static Glow thin_line(double x, double) { return {std::abs(x - 0.3) < 0.003 ? 1.0 : 0.0, 2000}; }
 
 static void an_edge_that_only_one_direction_sees_gives_no_wrong_lag() {
   auto edge = [](double x, double) { return Glow{x > 0.01 ? 1.0 : 0.0, 2000}; };
-  std::optional<int64_t> lag = answer(edge, 80);
+  std::optional<int64_t> lag = measured(edge, 80);
   EXPECT(!lag || is_near(lag, 80));
-  EXPECT(is_near(answer(edge, 40), 40));
+  EXPECT(is_near(measured(edge, 40), 40));
 }
 
 static void a_thin_line_beyond_the_range_gets_no_answer() {
-  EXPECT(is_near(answer(thin_line, 230), 230));
-  for (int lag : {300, 500, -300}) EXPECT(!answer(thin_line, lag));
+  EXPECT(is_near(measured(thin_line, 230), 230));
+  for (int lag : {300, 500, -300}) EXPECT(!measured(thin_line, lag));
 }
 
-static void nor_does_an_even_sample() {
+static void an_even_sample_gets_no_answer() {
   for (double chance : {1.0, 0.1}) {
-    EXPECT(!answer([=](double, double) { return Glow{chance, 2000}; }, 0));
+    EXPECT(!measured([=](double, double) { return Glow{chance, 2000}; }, 0));
   }
 }
 
-static void nor_does_one_whose_light_changes_only_between_rows() {
-  EXPECT(!answer([](double, double y) { return Glow{y < 0.5 ? 0.5 : 0.05, 2000}; }, 40));
-  EXPECT(!answer([](double, double y) { return Glow{y, 2000}; }, 40));
+static void light_that_changes_only_between_rows_gets_no_answer() {
+  EXPECT(!measured([](double, double y) { return Glow{y < 0.5 ? 0.5 : 0.05, 2000}; }, 40));
+  EXPECT(!measured([](double, double y) { return Glow{y, 2000}; }, 40));
 }
 
 static Microscope::Sample dim_cells(double light) {
@@ -74,13 +65,13 @@ static Microscope::Sample dim_cells(double light) {
 }
 
 static void dim_cells_get_an_answer_from_enough_frames() {
-  EXPECT(is_near(answer(dim_cells(0.1), 40), 40));
-  EXPECT(!answer(dim_cells(0.01), 40));
-  EXPECT(is_near(answer(dim_cells(0.01), 40, 16), 40));
+  EXPECT(is_near(measured(dim_cells(0.1), 40), 40));
+  EXPECT(!measured(dim_cells(0.01), 40));
+  EXPECT(is_near(measured(dim_cells(0.01), 40, {.frames = 16}), 40));
 }
 
 static void cells_beyond_the_range_measure_its_end() {
-  for (int lag : {300, 500}) EXPECT(answer(cells, lag) == 238 && answer(cells, -lag) == -238);
+  for (int lag : {300, 500}) EXPECT(measured(cells, lag) == 238 && measured(cells, -lag) == -238);
 }
 
 static std::vector<int> lit_columns(const photons::Line &line) {
@@ -94,7 +85,7 @@ static std::vector<int> lit_columns(const photons::Line &line) {
 static void the_right_lag_straightens_an_upright_line() {
   for (int setting : {0, 40}) {
     Microscope microscope(256, 256, thin_line, 40);
-    photons::Frame frame = one_frame(microscope, setting);
+    photons::Frame frame = scan_frames(microscope, setting)[0];
     for (const auto &line : photons::lines(frame)) {
       EXPECT((lit_columns(line) == std::vector{76, 77}) == (setting == 40));
     }
@@ -103,7 +94,7 @@ static void the_right_lag_straightens_an_upright_line() {
 
 static void a_flagged_frame_is_refused() {
   Microscope microscope(64, 64, cells, 40);
-  photons::Frame flagged = one_frame(microscope, 0, 9), good = one_frame(microscope, 0);
+  photons::Frame flagged = scan_frames(microscope, 0, 1, 9)[0], good = scan_frames(microscope, 0)[0];
   photons::LagMeter both(microscope.scan()), alone(microscope.scan());
   EXPECT(!both.add(flagged) && !both.best_lag());
   EXPECT(both.add(good) && alone.add(good));
@@ -112,7 +103,7 @@ static void a_flagged_frame_is_refused() {
 
 static void a_large_frame_takes_under_a_second() {
   Microscope microscope(512, 512, cells, 40);
-  photons::Frame frame = one_frame(microscope, 0);
+  photons::Frame frame = scan_frames(microscope, 0)[0];
 
   // This is the processor's time, so a busy machine doesn't fail the test.
   std::clock_t start = std::clock();
@@ -125,8 +116,8 @@ int main() {
   one_frame_of_cells_gives_the_lag_to_within_two_ticks();
   an_edge_that_only_one_direction_sees_gives_no_wrong_lag();
   a_thin_line_beyond_the_range_gets_no_answer();
-  nor_does_an_even_sample();
-  nor_does_one_whose_light_changes_only_between_rows();
+  an_even_sample_gets_no_answer();
+  light_that_changes_only_between_rows_gets_no_answer();
   dim_cells_get_an_answer_from_enough_frames();
   cells_beyond_the_range_measure_its_end();
   the_right_lag_straightens_an_upright_line();

@@ -36,7 +36,7 @@ static void *resize(void *block, size_t size) {
   return resized;
 }
 
-// The same goes for what C++ frees.
+// What C++ frees is wiped and never used again too.
 [[gnu::noinline]] void operator delete(void *block, size_t size) noexcept {
   if (block) std::memset(block, 0, size);
 }
@@ -54,7 +54,7 @@ static const photons::Scan one_pixel = {
 };
 
 // Returns two frames, each with one photon that has this delay.
-static photons::Frames scan(uint16_t delay) {
+static photons::Frames two_frames(uint16_t delay) {
   std::vector<uint32_t> buffer = {
       line_start(10, 0, 0), photon(11, delay), line_end(20, 0, 0),
       line_start(30, 1, 0), photon(31, delay), line_end(40, 1, 0),
@@ -107,7 +107,7 @@ static void what_is_kept_stays_the_same() {
   Kept<LineRange> line_ranges;
   Kept<PixelRange> pixel_ranges;
   for (int delay = 1; delay <= 30; delay++) {
-    for (const auto &frame : scan(delay)) {
+    for (const auto &frame : two_frames(delay)) {
       photons::Accumulator sum(1, 1);
       EXPECT(sum.add(frame));
       photons::Frame source = random_number() % 2 ? frame : photons::binned(frame, 1);
@@ -128,14 +128,14 @@ static void what_is_kept_stays_the_same() {
 static void a_row_lasts_whatever_becomes_of_its_accumulator() {
   photons::Accumulator sum(1, 1);
   PixelRange row = sum.row(0);
-  EXPECT(sum.add(scan(7)[0]) && row[0].total_delay == 7);
+  EXPECT(sum.add(two_frames(7)[0]) && row[0].total_delay == 7);
 
   sum = photons::Accumulator(1, 1);
-  EXPECT(sum.add(scan(8)[0]) && row[0].total_delay == 7);
+  EXPECT(sum.add(two_frames(8)[0]) && row[0].total_delay == 7);
 }
 
 // Returns a 2 by 2 frame with one photon that has this delay.
-static photons::Frame two_by_two(uint16_t delay) {
+static photons::Frame binnable_frame(uint16_t delay) {
   photons::Scan settings = one_pixel;
   settings.width = settings.height = 2;
   std::vector<uint32_t> buffer = {
@@ -146,11 +146,11 @@ static photons::Frame two_by_two(uint16_t delay) {
 }
 
 static void a_binned_frame_has_memory_of_its_own() {
-  photons::Frame binned = photons::binned(two_by_two(7), 2);
+  photons::Frame binned = photons::binned(binnable_frame(7), 2);
   photons::Line line = photons::lines(photons::binned(binned, 1))[0];
   EXPECT(photons::pixels(photons::lines(binned)[0])[0].total_delay == 7);
 
-  binned = photons::binned(two_by_two(8), 2);
+  binned = photons::binned(binnable_frame(8), 2);
   EXPECT(photons::pixels(line)[0].total_delay == 7);
 
   size_t held = blocks.size();

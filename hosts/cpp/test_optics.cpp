@@ -1,18 +1,14 @@
 // Scans known samples with the simulated microscope, and compares the images with the samples.
 #include "expect.hpp"
 #include "microscope.hpp"
+#include "scans.hpp"
 
 constexpr int width = 32, height = 4;
 
 static photons::Accumulator image_of(Microscope::Sample sample, int frames, int lag = 0) {
   Microscope microscope(width, height, sample, lag);
-  photons::Builder builder(microscope.scan(lag));
   photons::Accumulator sum(width, height);
-  for (int i = 0; i < frames; i++) {
-    for (const auto &frame : builder.push(microscope.read_frame())) EXPECT(sum.add(frame));
-  }
-  for (const auto &frame : builder.push(microscope.read_to_end())) EXPECT(sum.add(frame));
-
+  for (const auto &frame : scan_frames(microscope, lag, frames)) EXPECT(sum.add(frame));
   EXPECT(sum.frame_count() == frames);
   return sum;
 }
@@ -43,7 +39,7 @@ static void light_from_the_turnaround_never_enters_the_image() {
   EXPECT(builder.tally().placed == 0);
 }
 
-static void nor_does_it_with_a_lag(int lag) {
+static void turnaround_light_stays_out_with_a_lag(int lag) {
   auto outside = [](double x, double) { return Glow{x < 0 || x > 1 ? 1.0 : 0.0, 2000}; };
   auto sum = image_of(outside, 3, lag);
   for (int y = 0; y < height; y++) {
@@ -70,6 +66,6 @@ int main() {
     a_stripe_lights_just_its_own_column_in_both_directions(lag);
   }
   light_from_the_turnaround_never_enters_the_image();
-  for (int lag : {40, -40, -600, 7000}) nor_does_it_with_a_lag(lag);
+  for (int lag : {40, -40, -600, 7000}) turnaround_light_stays_out_with_a_lag(lag);
   an_even_sample_has_an_even_brightness_and_its_own_lifetime();
 }

@@ -5,6 +5,7 @@
 
 #include "expect.hpp"
 #include "records.hpp"
+#include "scans.hpp"
 
 using namespace records;
 
@@ -17,17 +18,7 @@ static std::vector<int64_t> counts(const photons::Frame &frame) {
 }
 
 static void ten_million_markers_on_one_tick_take_under_100_mb() {
-  photons::Builder builder({
-      .width = 4,
-      .height = 2,
-      .motion = photons::linear(),
-      .is_bidirectional = true,
-      .min_line_ticks = 30,
-      .max_line_ticks = 50,
-      .max_turnaround_ticks = 30,
-      .lag_ticks = 40,
-  });
-
+  photons::Builder builder(small_scan(4, 2, 40));
   std::vector<uint32_t> buffer;
   for (uint32_t frame = 0; frame < 2'500'000; frame++) {
     for (uint32_t row : {0, 1}) {
