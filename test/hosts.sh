@@ -18,6 +18,15 @@ done
 
 compile acquire
 dist/acquire dist/cells.ppm > dist/acquire.txt
-grep -qx 'The mirror lags by 40 ticks.' dist/acquire.txt
-grep -qx 'Frame 5 is flagged: it has 255 of 256 lines.' dist/acquire.txt
-grep -qx 'Accumulated 11 frames.' dist/acquire.txt
+diff - dist/acquire.txt <<END
+The mirror lags by 40 ticks.
+Frame 5 is flagged: it has 255 of 256 lines.
+Accumulated 11 frames.
+  2302335 photons received
+  2106979 in pixels
+   194229 in turnarounds
+     1110 beside a missing marker
+        0 in lines with bad timing
+       17 outside the scan
+END
+[ "$(cksum < dist/cells.ppm)" = '2790152744 196623' ] || { echo "The demo's picture has changed."; exit 1; }

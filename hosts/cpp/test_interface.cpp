@@ -5,6 +5,7 @@
 #include "expect.hpp"
 #include "photons.hpp"
 #include "records.hpp"
+#include "scans.hpp"
 
 using namespace records;
 
@@ -146,6 +147,23 @@ static void a_meter_survives_a_misuse() {
   EXPECT(!meter.best_lag());
 }
 
+static void a_frame_that_does_not_fit_throws_unless_it_is_flagged() {
+  std::vector<uint32_t> buffer = {
+      line_start(100, 0, 0), photon(112, 0), line_end(140, 0, 0),
+      line_start(160, 0, 1), photon(172, 0), line_end(200, 0, 1),
+      overflow,
+  };
+  photons::Frame whole = photons::Builder(small_scan()).push(buffer).at(0);
+  photons::Frame flagged = photons::Builder(small_scan()).push(std::span(buffer).subspan(1)).at(0);
+
+  photons::Scan other = small_scan();
+  other.max_turnaround_ticks = 31;
+  photons::LagMeter meter(other);
+  photons::Accumulator sum(3, 2);
+  EXPECT(throws([&] { meter.add(whole); }) && throws([&] { sum.add(whole); }));
+  EXPECT(photons::is_flagged(flagged) && !meter.add(flagged) && !sum.add(flagged));
+}
+
 int main() {
   a_frame_outlives_its_builder();
   a_view_reads_as_a_span_does();
@@ -158,4 +176,5 @@ int main() {
   a_scan_stops_once_no_marker_is_held();
   an_accumulator_survives_a_misuse();
   a_meter_survives_a_misuse();
+  a_frame_that_does_not_fit_throws_unless_it_is_flagged();
 }

@@ -74,6 +74,11 @@ static void cells_beyond_the_range_measure_its_end() {
   for (int lag : {300, 500}) EXPECT(measured(cells, lag) == 238 && measured(cells, -lag) == -238);
 }
 
+static void a_lag_far_beyond_the_range_is_found_from_an_eighth_of_a_line_higher() {
+  EXPECT(!measured(cells, 600, {.side = 256}));
+  EXPECT(measured(cells, 600, {.side = 256, .lag_ticks = 475}) == 600);
+}
+
 static std::vector<int> lit_columns(const photons::Line &line) {
   std::vector<int> columns;
   for (int x = 0; x < std::ssize(photons::pixels(line)); x++) {
@@ -120,6 +125,7 @@ int main() {
   light_that_changes_only_between_rows_gets_no_answer();
   dim_cells_get_an_answer_from_enough_frames();
   cells_beyond_the_range_measure_its_end();
+  a_lag_far_beyond_the_range_is_found_from_an_eighth_of_a_line_higher();
   the_right_lag_straightens_an_upright_line();
   a_flagged_frame_is_refused();
   a_large_frame_takes_under_a_second();
