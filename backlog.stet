@@ -6,7 +6,6 @@ import ./line {
 }
 import ./mirror { Mirror }
 import ./recent { Recent }
-import ./record { Marker }
 import ./scan { Scan }
 import ./stretch { DiscardReason, TimedMarker, judge, judge_last }
 import ./timebase { Time }
@@ -43,7 +42,7 @@ pub type Backlog {
   claim every pulse in @pulses { pulse.time < horizon(@scan, @latest.time) }
   claim every pulse in @recent.pulses() { pulse.time < @latest.time }
   claim if @last_marker is some(last) {
-    began = last.time + @scan.lag_ticks
+    began = last.moved_time(@scan)
     began <= horizon(@scan, @latest.time)
       and every pulse in @pulses + @recent.pulses() { began <= pulse.time }
   }
@@ -55,7 +54,7 @@ pub type Backlog {
   claim @latest.count == count_between(@photons, @latest.time, @latest.time + 1)
   claim @latest.total_delay == delay_between(@photons, @latest.time, @latest.time + 1)
   claim if could_be_line(@scan, @last_marker, @latest.time) and @last_marker is some(last) {
-    sums_up(@pulses + @recent.pulses(), @photons, last.time + @scan.lag_ticks, @latest.time)
+    sums_up(@pulses + @recent.pulses(), @photons, last.moved_time(@scan), @latest.time)
   }
   claim sums_up(@recent.pulses(), @photons, horizon(@scan, @latest.time), @latest.time)
 
@@ -74,7 +73,7 @@ pub fn Backlog.note_slip(edit self, time: Time) { @last_slip = time }
 fn Backlog.has_slipped(self) -> Bool {
   @last_marker is some(last)
     and @last_slip is some(slip)
-    and slip > last.time + min(@scan.lag_ticks, 0)
+    and slip > min(last.time, last.moved_time(@scan))
 }
 
 pub fn Backlog.add_photon(edit self, time: Time, delay: u16) {
@@ -88,9 +87,9 @@ pub fn Backlog.add_photon(edit self, time: Time, delay: u16) {
   @photons = proof_only(@photons + [Photon { time, delay }])
 }
 
-// Ends the stretch as a marker takes effect, which is at the later of its own `time` and its moved
+// Ends the stretch as a marker takes effect, which is at the later of its own time and its moved
 // time. The photons from its moved time on stay for the next stretch.
-pub fn Backlog.end_stretch(edit self, marker: Marker, time: Time) -> Outcome {
+pub fn Backlog.end_stretch(edit self, to: TimedMarker) -> Outcome {
   // **Counted once.**
   claim match result {
     :drawn(line, count) => line.photon_count() == count == old @photon_count - @photon_count
@@ -98,31 +97,29 @@ pub fn Backlog.end_stretch(edit self, marker: Marker, time: Time) -> Outcome {
   }
 
   // **No turnaround.** Every good line is drawn, and reaches back no further than the last marker.
-  claim (result is :drawn(_, _))
-    == (old judge(@scan, @last_marker, TimedMarker { marker, time }, @has_slipped()) is :draw(_))
+  claim (result is :drawn(_, _)) == (old judge(@scan, @last_marker, to, @has_slipped()) is :draw(_))
   claim if result is :drawn(line, _) {
-    (old @last_marker) is some(first) and line.start_time == first.time and line.end_time == time
+    (old @last_marker) is some(first) and line.start_time == first.time and line.end_time == to.time
   }
 
   // **The right reason.**
   claim if result is :discarded(reason, _) {
-    old judge(@scan, @last_marker, TimedMarker { marker, time }, @has_slipped()) == :discard(reason)
+    old judge(@scan, @last_marker, to, @has_slipped()) == :discard(reason)
   }
 
   // **Right pixel.**
   claim if result is :drawn(line, _) { line.shows(@photons, @scan, @mirror) }
 
-  claim @last_marker == TimedMarker { marker, time } and @last_slip == old @last_slip
+  claim @last_marker == to and @last_slip == old @last_slip
 
-  @move_to(time + max(@scan.lag_ticks, 0))
+  @move_to(max(to.time, to.moved_time(@scan)))
   @settle()
   proof if could_be_line(@scan, @last_marker, @latest.time) and @last_marker is some(last) {
-    (from, until) = (last.time + @scan.lag_ticks, time + @scan.lag_ticks)
+    (from, until) = (last.moved_time(@scan), to.moved_time(@scan))
     without_later(@pulses, @recent.pulses(), @photons, from, until, @latest.time)
   }
 
   count = @photon_count - @recent.photon_count - @latest.count
-  to = TimedMarker { marker, time }
   outcome: Outcome = match judge(@scan, @last_marker, to, @has_slipped()) {
     :draw(sweep) => :drawn(draw(@mirror, sweep, @pulses), count)
     :discard(reason) => :discarded(reason, count)
@@ -149,7 +146,7 @@ pub fn Backlog.end_stream(edit self) -> (DiscardReason, Int) {
 
 fn Backlog.begin_stretch(edit self, from: TimedMarker?) {
   proved require if from is some(first) {
-    first.time + @scan.lag_ticks == horizon(@scan, @latest.time)
+    first.moved_time(@scan) == horizon(@scan, @latest.time)
       and every pulse in @recent.pulses() { pulse.time >= horizon(@scan, @latest.time) }
   }
 
@@ -168,7 +165,7 @@ inline fn Backlog.move_to(edit self, time: Time) {
 
   proof none_come_later(@photons, time, time + 1)
   proof if could_be_line(@scan, @last_marker, time) and @last_marker is some(last) {
-    latest_joins(@pulses + @recent.pulses(), @latest, @photons, last.time + @scan.lag_ticks, time)
+    latest_joins(@pulses + @recent.pulses(), @latest, @photons, last.moved_time(@scan), time)
   }
 
   proof latest_joins(@recent.pulses(), @latest, @photons, horizon(@scan, @latest.time), time)
@@ -208,5 +205,5 @@ fn horizon(scan: Scan, now: Time) -> Int { now + min(scan.lag_ticks, 0) }
 fn could_be_line(scan: Scan, from: TimedMarker?, now: Time) -> Bool {
   from is some(first)
     and first.marker.edge == :start
-    and horizon(scan, now) - scan.lag_ticks - first.time <= scan.max_line_ticks
+    and horizon(scan, now) - first.moved_time(scan) <= scan.max_line_ticks
 }

@@ -32,13 +32,20 @@ pub spec data History {
 
 pub spec fn History.now(self) -> Int { 16_384 * @overflows + @tick }
 
+pub spec fn History.moved_time(self, arrival: Arrival) -> Int { arrival.time + @scan.lag_ticks }
+
+// Whether every marker is in effect whose moved time the clock has reached.
+pub spec fn History.is_caught_up(self) -> Bool {
+  every held in @pending { @moved_time(held) > @now() }
+}
+
 // Whether the pending markers and the slips are in time order, and no slip has come after both a
 // pending marker's own time and its moved time. So the latest slip tells whether any spoils a line.
 pub spec fn History.is_in_order(self) -> Bool {
   (every i, held in @pending {
     held.time <= @now()
       and (every j in i..@pending.size { held.time <= @pending[j].time })
-      and every slip in @slip_times { slip <= held.time or slip < held.time + @scan.lag_ticks }
+      and every slip in @slip_times { slip <= held.time or slip < @moved_time(held) }
   }) and every slip in @slip_times { slip <= @slip_times[@slip_times.size - 1] <= @now() }
 }
 
@@ -109,7 +116,7 @@ pub spec fn History.caught_up(self) -> History {
   decreases @pending.size
 
   next = @pending.first() else return self
-  if next.time + @scan.lag_ticks > @now() { return self }
+  if @moved_time(next) > @now() { return self }
   @with_next_in_effect().caught_up()
 }
 
@@ -131,7 +138,7 @@ pub proof fn History.waiting_gains_nothing(self, records: [u32]) {
 
 // A record that brings the clock to every moved time leaves no marker held.
 pub proof fn History.waiting_ends(self) {
-  require every held in @pending { held.time + @scan.lag_ticks <= @now() }
+  require every held in @pending { @moved_time(held) <= @now() }
   claim @caught_up().pending.is_empty()
   decreases @pending.size
 

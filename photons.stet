@@ -245,8 +245,8 @@ fn Builder.add_marker(
   claim @accounts_for(finished, since) and @counts.received == old @counts.received
   claim identical(@history, (old @history).with_marker(marker))
 
-  time = @timebase.now()
-  if time + @backlog.scan.lag_ticks < @began { return }
+  arrived = TimedMarker { marker, time: @timebase.now() }
+  if arrived.moved_time(@backlog.scan) < @began { return }
 
   // A stuck clock hides a gap from the time limits, so a marker from 16 frames later could pass for
   // the missed one, and leave its frame unflagged.
@@ -260,7 +260,7 @@ fn Builder.add_marker(
   }
 
   @missed = none
-  @pending.push_back(TimedMarker { marker, time })
+  @pending.push_back(arrived)
   @history = proof_only(@history.with_pending(marker))
   @catch_up(edit finished, since)
 }
@@ -294,10 +294,7 @@ fn Builder.advance_clock(
 
 fn Builder.add_slip(edit self, finished: [Frame], since: ProofOnly<Checkpoint>) {
   proved require @accounts_for(finished, since)
-  proved require every held in @history.pending {
-    held.time + @history.scan.lag_ticks > @history.now()
-  }
-
+  proved require @history.is_caught_up()
   claim @accounts_for(finished, since) and @counts.received == old @counts.received
   claim identical(@history, (old @history).with_slip())
 
@@ -312,9 +309,9 @@ inline fn Builder.catch_up(edit self, edit finished: List<Frame>, since: ProofOn
   claim @accounts_for(finished, since) and @counts.received == old @counts.received
   claim identical(@history, (old @history).caught_up())
   claim @timebase == old @timebase
-  claim every held in @history.pending { held.time + @history.scan.lag_ticks > @history.now() }
+  claim @history.is_caught_up()
 
-  while @pending.first() is some(next) and next.time + @backlog.scan.lag_ticks <= @timebase.now() {
+  while @pending.first() is some(next) and next.moved_time(@backlog.scan) <= @timebase.now() {
     invariant @accounts_for(finished, since) and @counts.received == old @counts.received
     invariant identical(@history.caught_up(), (old @history).caught_up())
     invariant @timebase == old @timebase
@@ -325,14 +322,15 @@ inline fn Builder.catch_up(edit self, edit finished: List<Frame>, since: ProofOn
 
 fn Builder.apply_next_marker(edit self, edit finished: List<Frame>, since: ProofOnly<Checkpoint>) {
   proved require @history.pending.first() is some(next)
-    and next.time + @history.scan.lag_ticks <= @history.now()
+    and @history.moved_time(next) <= @history.now()
   proved require @accounts_for(finished, since)
   claim @accounts_for(finished, since) and @counts.received == old @counts.received
   claim identical(@history, (old @history).with_next_in_effect())
   claim @timebase == old @timebase
 
-  TimedMarker { marker, time } = @pending.pop_front() else panic("a marker is due")
-  match take @backlog.end_stretch(marker, time) {
+  due = @pending.pop_front() else panic("a marker is due")
+  TimedMarker { marker, time } = due
+  match take @backlog.end_stretch(due) {
     :drawn(whole, count) => {
       prove @history.would_end_line(Arrival { marker, time })
       @counts.placed += count

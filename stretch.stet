@@ -9,7 +9,11 @@ import ./timebase { Time }
 pub type DiscardReason = turnaround | missing_marker | bad_timing | outside_scan
 pub type Verdict = draw(Sweep) | discard(DiscardReason)
 
+// A marker, and its own time.
 pub data TimedMarker { marker: Marker, time: Time }
+
+// Returns when the mirror really got to the marker. With a negative lag, that can be before 0.
+pub fn TimedMarker.moved_time(self, scan: Scan) -> Int { @time + scan.lag_ticks }
 
 // Judges the stretch from one marker to the next. `from` is none at the start of the stream, and
 // `has_slipped` says whether the clock slipped in a way that would spoil a line.
