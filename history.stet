@@ -14,7 +14,7 @@ pub spec data SeenMarker { marker: Marker, time: Int, ends_line: Bool, is_late: 
 // What the records have said so far. Its lists go back to the last `finish`.
 pub spec data History {
   scan: Scan,
-  max_pending: Int = 250_000,
+  max_held: Int = 250_000,
   overflows: Int = 0,
   tick: Int = 0,
   slips: Int = 0,
@@ -22,11 +22,11 @@ pub spec data History {
   began: Int = 0,
   // The time of each record that showed a slip.
   slip_times: List<Int> = [],
-  // The markers that have arrived and are yet to take effect, and those that have taken it.
-  pending: List<Arrival> = [],
+  // The markers that have arrived and are held, and those that have taken effect.
+  held: List<Arrival> = [],
   markers: List<SeenMarker> = [],
   photons: List<Photon> = [],
-  // The next marker of the latest one's frame, if that came and would have made too many wait.
+  // The marker that the newest held one's frame needed next, if it came and found no room.
   missed: Marker? = none,
 }
 
@@ -36,16 +36,16 @@ pub spec fn History.moved_time(self, arrival: Arrival) -> Int { arrival.time + @
 
 // Whether every marker is in effect whose moved time the clock has reached.
 pub spec fn History.is_caught_up(self) -> Bool {
-  every held in @pending { @moved_time(held) > @now() }
+  every arrival in @held { @moved_time(arrival) > @now() }
 }
 
-// Whether the pending markers and the slips are in time order, and no slip has come after both a
-// pending marker's own time and its moved time. So the latest slip tells whether any spoils a line.
+// Whether the held markers and the slips are in time order, and no slip has come after both a
+// held marker's own time and its moved time. So the latest slip tells whether any spoils a line.
 pub spec fn History.is_in_order(self) -> Bool {
-  (every i, held in @pending {
-    held.time <= @now()
-      and (every j in i..@pending.size { held.time <= @pending[j].time })
-      and every slip in @slip_times { slip <= held.time or slip < @moved_time(held) }
+  (every i, arrival in @held {
+    arrival.time <= @now()
+      and (every j in i..@held.size { arrival.time <= @held[j].time })
+      and every slip in @slip_times { slip <= arrival.time or slip < @moved_time(arrival) }
   }) and every slip in @slip_times { slip <= @slip_times[@slip_times.size - 1] <= @now() }
 }
 
@@ -70,7 +70,7 @@ pub spec fn History.after_finish(self) -> History {
     ..self,
     began: @now(),
     slip_times: [],
-    pending: [],
+    held: [],
     markers: [],
     photons: [],
     missed: none,
@@ -99,50 +99,50 @@ pub spec fn History.with_photon(self, delay: Int) -> History {
 // would make too many wait. So does one that would pass for the marker that was missed.
 pub spec fn History.with_marker(self, marker: Marker) -> History {
   if @now() + @scan.lag_ticks < @began or @missed == marker { return self }
-  if @pending.size < @max_pending { return @with_pending(marker).caught_up() }
+  if @held.size < @max_held { return @with_held(marker).caught_up() }
 
-  is_next = @pending.last() is some(last)
+  is_next = @held.last() is some(last)
     and marker.frame == last.marker.frame
     and position_of(marker) == position_of(last.marker) + 1
   if is_next { History { ..self, missed: marker } } else { self }
 }
 
-pub spec fn History.with_pending(self, marker: Marker) -> History {
-  History { ..self, pending: @pending + [Arrival { marker, time: @now() }], missed: none }
+pub spec fn History.with_held(self, marker: Marker) -> History {
+  History { ..self, held: @held + [Arrival { marker, time: @now() }], missed: none }
 }
 
 // A marker takes effect once the clock has reached its moved time.
 pub spec fn History.caught_up(self) -> History {
-  decreases @pending.size
+  decreases @held.size
 
-  next = @pending.first() else return self
+  next = @held.first() else return self
   if @moved_time(next) > @now() { return self }
   @with_next_in_effect().caught_up()
 }
 
 pub spec fn History.with_next_in_effect(self) -> History {
-  next = @pending.first() else return self
+  next = @held.first() else return self
   (ends_line, is_late) = (@would_end_line(next), @would_be_late(next))
   seen = SeenMarker { marker: next.marker, time: next.time, ends_line, is_late }
-  History { ..self, pending: @pending[1..], markers: @markers + [seen] }
+  History { ..self, held: @held[1..], markers: @markers + [seen] }
 }
 
 // **Safe to stop.** Once no marker is held, no wait would put another in effect, and so none would
 // complete a line or a frame.
 pub proof fn History.waiting_gains_nothing(self, records: [u32]) {
-  require @pending.is_empty() and every word in records { not 1 <= Int(word) / (1 << 30) <= 2 }
-  claim @after_all(records).pending.is_empty() and @after_all(records).markers == @markers
+  require @held.is_empty() and every word in records { not 1 <= Int(word) / (1 << 30) <= 2 }
+  claim @after_all(records).held.is_empty() and @after_all(records).markers == @markers
 
   if not records.is_empty() { @waiting_gains_nothing(records[..records.size - 1]) }
 }
 
 // A record that brings the clock to every moved time leaves no marker held.
 pub proof fn History.waiting_ends(self) {
-  require every held in @pending { @moved_time(held) <= @now() }
-  claim @caught_up().pending.is_empty()
-  decreases @pending.size
+  require every arrival in @held { @moved_time(arrival) <= @now() }
+  claim @caught_up().held.is_empty()
+  decreases @held.size
 
-  if not @pending.is_empty() { @with_next_in_effect().waiting_ends() }
+  if not @held.is_empty() { @with_next_in_effect().waiting_ends() }
 }
 
 // A line runs from a row's start straight to its end, in the image and in a time that's trusted.

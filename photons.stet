@@ -2,12 +2,13 @@
 import ./accumulator
 import ./backlog { Backlog }
 import ./frame { Frame, Framer, all_come_from, are_made_of, lines_in, photons_in, unflagged }
+import ./held { HeldMarkers, default_max_held }
 import ./history { Arrival, History, intact_frames, line_ends }
 import ./line { are_true, end_times, lines_stay_true }
 import ./meter
 import ./record { Marker, Tick, decode, is_photon }
 import ./scan { Scan }
-import ./stretch { TimedMarker, follows }
+import ./stretch { TimedMarker }
 import ./tally { Tally }
 import ./timebase { Time, Timebase }
 
@@ -15,19 +16,10 @@ import ./timebase { Time, Timebase }
 pub type Accumulator = accumulator.Accumulator
 pub type LagMeter = meter.LagMeter
 
-// A good scan has at most two markers on a tick, and so holds about 200,000 with the longest lag.
-const max_held_markers = 250_000
-
 // Turns one device's stream of records into frames.
 pub type Builder {
   timebase: Timebase,
-  // The clock's time at the last `finish`. No earlier photon is still held.
-  began: Time = 0,
-  // The markers that have arrived, and whose moved times the clock has yet to reach.
-  pending: Deque<TimedMarker>,
-  max_pending: Int,
-  // The next marker of the latest one's frame, if that came and there was no room for it.
-  missed: Marker? = none,
+  held: HeldMarkers,
   backlog: Backlog,
   framer: Framer,
   counts: Tally,
@@ -38,20 +30,14 @@ pub type Builder {
   // **Counted once.**
   claim @counts.received == @counts.placed + @counts.waiting + @counts.discarded.total()
   claim @counts.waiting == @backlog.photon_count
-  // **Bounded.** However long the clock is stuck, only so many markers are held.
-  claim @pending.size <= @max_pending and 1 <= @max_pending <= 250_000
   // **True to the records.** Each part agrees with what they've said.
   claim identical(@backlog.scan, @history.scan) and @backlog.photons == @history.photons
   claim @timebase.last_overflow == 16_384 * @history.overflows and @timebase.tick == @history.tick
-  claim @began == @history.began and @max_pending == @history.max_pending
-  claim @missed == @history.missed
+  claim @held.agree_with(@history)
   claim @counts.clock_slips == @history.slips and @backlog.last_slip == @history.slip_times.last()
-  claim @pending.size == @history.pending.size and every at, held in @pending.into_list() {
-    held.marker == @history.pending[at].marker and held.time == @history.pending[at].time
-  }
   claim @history.is_in_order()
   claim match (@backlog.last_marker, @history.markers.last()) {
-    (some(held), some(seen)) => held.marker == seen.marker and held.time == seen.time
+    (some(last), some(seen)) => last.marker == seen.marker and last.time == seen.time
     (none, none) => true
     else => false
   }
@@ -84,21 +70,18 @@ export fn Builder.new(settings: Scan) -> Builder {
   claim result.tally() == Tally {} and result.photons_returned() == 0
   claim identical(result.history, History { scan: settings })
 
-  Builder.holding(max_held_markers, settings)
+  Builder.holding(default_max_held, settings)
 }
 
 // Tests use this to reach the limit on held markers with just a few.
-pub fn Builder.holding(max_pending: Int, settings: Scan) -> Builder {
-  require 1 <= max_pending <= max_held_markers
-
+pub fn Builder.holding(max_held: Int, settings: Scan) -> Builder {
   Builder {
     timebase: Timebase(),
-    pending: Deque(),
-    max_pending,
+    held: HeldMarkers(settings, max_held),
     backlog: Backlog(settings),
     framer: Framer(settings),
     counts: Tally {},
-    history: proof_only(History { scan: settings, max_pending }),
+    history: proof_only(History { scan: settings, max_held }),
   }
 }
 
@@ -151,9 +134,9 @@ export fn Builder.push(edit self, records: [u32]) -> List<Frame> {
 
 // Returns whether a marker has arrived and has yet to take effect. `finish` would drop it.
 export fn Builder.holds_marker(self) -> Bool {
-  claim result == not @history.pending.is_empty()
+  claim result == not @history.held.is_empty()
 
-  not @pending.is_empty()
+  not @held.is_empty()
 }
 
 // Ends the scan. It drops the markers that haven't taken effect, discards the photons that are
@@ -178,9 +161,7 @@ export fn Builder.finish(edit self) -> List<Frame> {
   // **Every line, once.**
   claim identical(lines_in(result), old @framer.lines()) and @framer.lines().is_empty()
 
-  @began = @timebase.now()
-  @pending.clear()
-  @missed = none
+  @held.end_stream(@timebase.now())
   (reason, count) = @backlog.end_stream()
   @counts.discarded.add(reason, count)
   @counts.waiting = 0
@@ -245,24 +226,13 @@ fn Builder.add_marker(
   claim @accounts_for(finished, since) and @counts.received == old @counts.received
   claim identical(@history, (old @history).with_marker(marker))
 
-  arrived = TimedMarker { marker, time: @timebase.now() }
-  if arrived.moved_time(@backlog.scan) < @began { return }
-
-  // A stuck clock hides a gap from the time limits, so a marker from 16 frames later could pass for
-  // the missed one, and leave its frame unflagged.
-  if @missed == marker { return }
-
-  if @pending.size == @max_pending {
-    last = @pending[@pending.size - 1].marker
-    if marker.frame == last.frame and follows(@backlog.scan, last, marker) { @missed = marker }
+  if @held.add(TimedMarker { marker, time: @timebase.now() }) {
+    @history = proof_only(@history.with_held(marker))
+    @catch_up(edit finished, since)
+  } else {
+    // Nothing takes effect, but the history has to know if the marker was missed.
     @history = proof_only(@history.with_marker(marker))
-    return
   }
-
-  @missed = none
-  @pending.push_back(arrived)
-  @history = proof_only(@history.with_pending(marker))
-  @catch_up(edit finished, since)
 }
 
 fn Builder.add_overflow(edit self, edit finished: List<Frame>, since: ProofOnly<Checkpoint>) {
@@ -311,7 +281,7 @@ inline fn Builder.catch_up(edit self, edit finished: List<Frame>, since: ProofOn
   claim @timebase == old @timebase
   claim @history.is_caught_up()
 
-  while @pending.first() is some(next) and next.moved_time(@backlog.scan) <= @timebase.now() {
+  while @held.has_due(@timebase.now()) {
     invariant @accounts_for(finished, since) and @counts.received == old @counts.received
     invariant identical(@history.caught_up(), (old @history).caught_up())
     invariant @timebase == old @timebase
@@ -321,14 +291,13 @@ inline fn Builder.catch_up(edit self, edit finished: List<Frame>, since: ProofOn
 }
 
 fn Builder.apply_next_marker(edit self, edit finished: List<Frame>, since: ProofOnly<Checkpoint>) {
-  proved require @history.pending.first() is some(next)
-    and @history.moved_time(next) <= @history.now()
+  proved require @history.held.first() is some(next) and @history.moved_time(next) <= @history.now()
   proved require @accounts_for(finished, since)
   claim @accounts_for(finished, since) and @counts.received == old @counts.received
   claim identical(@history, (old @history).with_next_in_effect())
   claim @timebase == old @timebase
 
-  due = @pending.pop_front() else panic("a marker is due")
+  due = @held.take_oldest() else panic("a marker is due")
   TimedMarker { marker, time } = due
   match take @backlog.end_stretch(due) {
     :drawn(whole, count) => {
@@ -346,4 +315,9 @@ fn Builder.apply_next_marker(edit self, edit finished: List<Frame>, since: Proof
 
   @counts.waiting = @backlog.photon_count
   @history = proof_only(@history.with_next_in_effect())
+
+  // The marker adds its own line's end to those since the checkpoint, if it ended one.
+  prove line_ends(@history.markers[since.markers..])
+    == line_ends((old @history).markers[since.markers..])
+      + if (old @history).would_end_line(Arrival { marker, time }) { [Int(time)] } else { [] }
 }
