@@ -1,7 +1,8 @@
 // Sorts a scanning microscope's photon arrivals into pixels and frames.
 import ./accumulator
 import ./backlog { Backlog }
-import ./frame { Frame, Framer, all_come_from, are_made_of, lines_in, photons_in, unflagged }
+import ./frame { Frame }
+import ./framer { Framer, all_come_from, are_made_of, lines_in, photons_in, unflagged }
 import ./held { HeldMarkers, default_max_held }
 import ./history { Arrival, History, intact_frames, line_ends }
 import ./line { are_true, end_times, lines_stay_true }

@@ -1,6 +1,6 @@
 import ./device { two_by_two }
 import ./pixel { Pixel }
-import ./record { Row }
+import ./record { FrameCounter, Row }
 
 // Sends both markers of each row to a framer that's two rows high, and returns the finished frames.
 fn frames_of(rows: [(FrameCounter, Row)]) -> List<Frame> {
