@@ -13,8 +13,8 @@ import ./timebase { Time }
 // Pulses are settled at each marker, or once this many are overdue. It's slow to do so one by one.
 const spare_pulses = 1024
 
-// What became of the photons in a stretch.
-pub type Outcome = drawn(Line, Int) | discarded(DiscardReason, Int)
+// What became of the photons in a stretch, and how many there were.
+pub type Outcome = drawn(Line, Int) | discarded(DiscardReason, Int, is_late: Bool)
 
 pub type Backlog {
   pub readonly scan: Scan,
@@ -93,7 +93,7 @@ pub fn Backlog.end_stretch(edit self, to: TimedMarker) -> Outcome {
   // **Counted once.**
   claim match result {
     :drawn(line, count) => line.photon_count() == count == old @photon_count - @photon_count
-    :discarded(_, count) => count == old @photon_count - @photon_count
+    :discarded(_, count, _) => count == old @photon_count - @photon_count
   }
 
   // **No turnaround.** Every good line is drawn, and reaches back no further than the last marker.
@@ -103,8 +103,9 @@ pub fn Backlog.end_stretch(edit self, to: TimedMarker) -> Outcome {
   }
 
   // **The right reason.**
-  claim if result is :discarded(reason, _) {
-    old judge(@scan, @last_marker, to, @has_slipped()) == :discard(reason)
+  claim if result is :discarded(reason, _, is_late) {
+    verdict = old judge(@scan, @last_marker, to, @has_slipped())
+    if is_late { verdict == :late and reason == :bad_timing } else { verdict == :discard(reason) }
   }
 
   // **Right pixel.**
@@ -122,7 +123,8 @@ pub fn Backlog.end_stretch(edit self, to: TimedMarker) -> Outcome {
   count = @photon_count - @recent.photon_count - @latest.count
   outcome: Outcome = match judge(@scan, @last_marker, to, @has_slipped()) {
     :draw(sweep) => :drawn(draw(@mirror, sweep, @pulses), count)
-    :discard(reason) => :discarded(reason, count)
+    :discard(reason) => :discarded(reason, count, is_late: false)
+    :late => :discarded(:bad_timing, count, is_late: true)
   }
 
   @begin_stretch(to)

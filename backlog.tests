@@ -35,7 +35,7 @@ test "a line's photons wait for its end, which sets the size of a pixel" {
 test "a line has the photons on its start's tick and none on its end's, in either order" {
   var backlog = Backlog(one_row)
   for time in [99, 100] { backlog.add_photon(time, 0) }
-  expect backlog.end_stretch(start(100)) == :discarded(:outside_scan, 1)
+  expect backlog.end_stretch(start(100)) == :discarded(:outside_scan, 1, is_late: false)
   for time in [100, 110] { backlog.add_photon(time, 0) }
   expect counts(backlog.end_stretch(end(110))) == some([2, 0])
   backlog.add_photon(110, 0)
@@ -67,8 +67,16 @@ test "a slip of the clock spoils only its own stretch" {
   _ = backlog.end_stretch(start(0))
   backlog.add_photon(1, 0)
   backlog.note_slip(2)
-  expect backlog.end_stretch(end(10)) == :discarded(:bad_timing, 1)
+  expect backlog.end_stretch(end(10)) == :discarded(:bad_timing, 1, is_late: false)
   backlog.note_slip(20)
   _ = backlog.end_stretch(start(20))
   expect backlog.end_stretch(end(30)) is :drawn(_, 0)
+}
+
+test "a turnaround that's too long is late, and its photons have bad timing" {
+  var backlog = Backlog(Scan { ..one_row, height: 2 })
+  _ = backlog.end_stretch(end(0))
+  backlog.add_photon(1, 0)
+  next_row = TimedMarker { marker: Marker { edge: :start, frame: 0, row: 1 }, time: 21 }
+  expect backlog.end_stretch(next_row) == :discarded(:bad_timing, 1, is_late: true)
 }

@@ -306,10 +306,9 @@ fn Builder.apply_next_marker(edit self, edit finished: List<Frame>, since: Proof
       @counts.placed += count
       @framer.mark(marker, time, is_late: false, whole, edit finished)
     }
-    :discarded(reason, count) => {
+    :discarded(reason, count, is_late) => {
       prove not @history.would_end_line(Arrival { marker, time })
       @counts.discarded.add(reason, count)
-      is_late = marker.edge == :start and reason == :bad_timing
       @framer.mark(marker, time, is_late, none, edit finished)
     }
   }

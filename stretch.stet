@@ -7,7 +7,10 @@ import ./scan { Scan }
 import ./timebase { Time }
 
 pub type DiscardReason = turnaround | missing_marker | bad_timing | outside_scan
-pub type Verdict = draw(Sweep) | discard(DiscardReason)
+
+// A stretch is `late` if it's a turnaround that took too long. Its photons are discarded too, and
+// the row that follows it may belong to another pass.
+pub type Verdict = draw(Sweep) | discard(DiscardReason) | late
 
 // A marker, and its own time.
 pub data TimedMarker { marker: Marker, time: Time }
@@ -46,6 +49,7 @@ pub fn judge(scan: Scan, from: TimedMarker?, to: TimedMarker, has_slipped: Bool)
       not 0 < to.marker.row < scan.height or to.time - last.time <= scan.max_turnaround_ticks
     (result == :discard(:missing_marker)) == not is_next
       and (result == :discard(:turnaround)) == (is_next and last.marker.edge == :end and is_on_time)
+      and (result == :late) == (is_next and last.marker.edge == :end and not is_on_time)
       and (result == :discard(:outside_scan))
         == (is_next and last.marker.edge == :start and last.marker.row >= scan.height)
   }
@@ -60,7 +64,7 @@ pub fn judge(scan: Scan, from: TimedMarker?, to: TimedMarker, has_slipped: Bool)
   if first.marker.edge == :end {
     // The scanner may rest for as long as it likes outside the image, as it does between frames.
     is_late = 0 < row < scan.height and duration > scan.max_turnaround_ticks
-    return :discard(if is_late { :bad_timing } else { :turnaround })
+    return if is_late { :late } else { :discard(:turnaround) }
   }
 
   if row >= scan.height { return :discard(:outside_scan) }

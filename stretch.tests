@@ -32,7 +32,7 @@ test "the mirror turns around beside a row below the image" {
 test "a turnaround has a time limit between two rows of the image, and nowhere else" {
   row = each(0, 1)
   expect between(end(0, row), start(0, row + 1), each(0, 45)) == :discard(:turnaround)
-  expect between(end(0, row), start(0, row + 1), 46) == :discard(:bad_timing)
+  expect between(end(0, row), start(0, row + 1), 46) == :late
   expect between(end(0, 2), each(start(1, 0), start(0, 3)), 1 << 40) == :discard(:turnaround)
 }
 
