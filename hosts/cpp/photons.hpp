@@ -103,6 +103,11 @@ inline void drop(photons_LagMeter *value) { photons_drop_LagMeter(value); }
 
 }  // namespace detail
 
+// Pass a Frame or a Line for these, as you would for a const reference. view.hpp says why they're
+// needed.
+using FrameRef = detail::Ref<Frame, Line>;
+using LineRef = detail::Ref<Line, Pixel>;
+
 // One row of a frame. Its times count laser pulses since the device's clock started.
 class Line {
  public:
@@ -110,41 +115,44 @@ class Line {
 
  private:
   friend class Frame;
-  friend struct detail::Lent<Line>;
-  friend View<Pixel> pixels(detail::Lent<Line> &&);
+  friend LineRef;
+  friend View<Pixel> pixels(LineRef);
 
   explicit Line(std::shared_ptr<const photons_Line> line)
-      : row(line->row), start_time(line->start_time), end_time(line->end_time), memory_(line) {}
+      : row(line->row),
+        start_time(line->start_time),
+        end_time(line->end_time),
+        data_(std::move(line)) {}
 
-  // This points to a photons_Line.
-  detail::Share memory_;
+  std::shared_ptr<const photons_Line> data_;
 };
 
 // One pass over the sample. A Frame or a Line can be copied and kept. Those from one call share
 // their memory, which is freed with the last of them.
 class Frame {
  public:
-  const photons_Frame *c_frame() const { return detail::usable(frame_.get()); }
+  const photons_Frame *c_frame() const { return detail::usable(data_.get())->c_frame.get(); }
 
  private:
   friend class Builder;
-  friend struct detail::Lent<Frame>;
-  friend View<Line> lines(detail::Lent<Frame> &&);
+  friend FrameRef;
+  friend View<Line> lines(FrameRef);
   friend Frame binned(const Frame &, int64_t);
 
-  explicit Frame(std::shared_ptr<const photons_Frame> frame) : frame_(frame) {
-    photons_LineSlice whole = photons_Frame_whole_lines(c_frame());
-    auto list = std::make_shared<std::vector<Line>>();
-    list->reserve(whole.size);
-    for (const auto &line : std::span(whole.data, whole.size)) {
-      list->push_back(Line({frame, &line}));
-    }
-    memory_ = list;
+  struct Data {
+    std::shared_ptr<const photons_Frame> c_frame;
+    std::vector<Line> lines;
+  };
+
+  explicit Frame(std::shared_ptr<const photons_Frame> frame) {
+    photons_LineSlice whole = photons_Frame_whole_lines(frame.get());
+    std::vector<Line> list;
+    list.reserve(whole.size);
+    for (const auto &line : std::span(whole.data, whole.size)) list.push_back(Line({frame, &line}));
+    data_ = std::make_shared<Data>(Data{std::move(frame), std::move(list)});
   }
 
-  std::shared_ptr<const photons_Frame> frame_;
-  // This points to a std::vector<Line>.
-  detail::Share memory_;
+  std::shared_ptr<const Data> data_;
 };
 
 using Frames = std::vector<Frame>;
@@ -159,16 +167,15 @@ inline int64_t start_time(const Frame &frame) {
   return photons_Frame_first_marker_time(frame.c_frame());
 }
 
-// Takes a Frame, and returns the lines that arrived whole, from top to bottom.
-inline View<Line> lines(detail::Lent<Frame> &&frame) {
-  auto *list = static_cast<const std::vector<Line> *>(frame.source.memory_.get());
-  return {list ? *list : std::span<const Line>(), frame.loan};
+// Returns the lines that arrived whole, from top to bottom.
+inline View<Line> lines(FrameRef frame) {
+  return frame.lend(frame->data_ ? frame->data_->lines : std::span<const Line>());
 }
 
-// Takes a Line, and returns its pixels, from left to right.
-inline View<Pixel> pixels(detail::Lent<Line> &&line) {
-  auto *c_line = static_cast<const photons_Line *>(detail::usable(line.source.memory_.get()));
-  return {{c_line->pixels.data, c_line->pixels.size}, line.loan};
+// Returns the pixels, from left to right.
+inline View<Pixel> pixels(LineRef line) {
+  const photons_PixelList &list = detail::usable(line->data_.get())->pixels;
+  return line.lend({list.data, list.size});
 }
 
 // Returns a new frame, in which each block of `factor` by `factor` pixels is one pixel. It throws

@@ -72,6 +72,12 @@ static void a_frame_that_was_moved_away_throws() {
   EXPECT(photons::lines(frames[0]).empty());
 }
 
+static void a_line_that_was_moved_away_throws() {
+  photons::Line line = photons::lines(photons::Builder(two_by_two).push(frame_records)[0])[0];
+  photons::Line moved = std::move(line);
+  EXPECT(throws([&] { photons::pixels(line); }) && photons::pixels(moved)[0].count == 2);
+}
+
 static void an_accumulator_that_was_moved_away_throws() {
   static_assert(!std::is_copy_constructible_v<photons::Accumulator>);
   photons::Accumulator sum(2, 2), moved = std::move(sum);
@@ -169,6 +175,7 @@ int main() {
   a_view_reads_as_a_span_does();
   a_frame_can_be_kept_for_later();
   a_frame_that_was_moved_away_throws();
+  a_line_that_was_moved_away_throws();
   an_accumulator_that_was_moved_away_throws();
   a_flagged_frame_is_not_accumulated();
   bad_settings_throw();
