@@ -3,7 +3,7 @@ import ./history { History }
 import ./record { Marker }
 import ./scan { Scan }
 import ./stretch { TimedMarker, follows }
-import ./timebase { Time }
+import ./timebase { Time, Timebase }
 
 // A good scan has at most two markers on a tick, and so holds about 200,000 with the longest lag.
 pub const default_max_held = 250_000
@@ -60,9 +60,10 @@ pub fn HeldMarkers.add(edit self, arrived: TimedMarker) -> Bool {
   true
 }
 
-// Returns whether the clock has reached the oldest marker's moved time.
-pub inline fn HeldMarkers.has_due(self, now: Time) -> Bool {
-  @queue.first() is some(oldest) and oldest.moved_time(@scan) <= now
+// Returns whether the clock has reached the oldest marker's moved time. It's asked for every
+// photon, so it works out the clock's time only if a marker is held.
+pub inline fn HeldMarkers.has_due(self, clock: Timebase) -> Bool {
+  @queue.first() is some(oldest) and oldest.moved_time(@scan) <= clock.now()
 }
 
 pub fn HeldMarkers.take_oldest(edit self) -> TimedMarker? { @queue.pop_front() }

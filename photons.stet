@@ -282,7 +282,7 @@ inline fn Builder.catch_up(edit self, edit finished: List<Frame>, since: ProofOn
   claim @timebase == old @timebase
   claim @history.is_caught_up()
 
-  while @held.has_due(@timebase.now()) {
+  while @held.has_due(@timebase) {
     invariant @accounts_for(finished, since) and @counts.received == old @counts.received
     invariant identical(@history.caught_up(), (old @history).caught_up())
     invariant @timebase == old @timebase
