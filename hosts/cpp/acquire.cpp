@@ -11,12 +11,26 @@
 
 constexpr int side = 256, frame_count = 12, real_lag = 40;
 
+// Stops a scan without losing its last frame. It pushes what the device has recorded, and goes on
+// for as long as a marker is held, which takes more than one read only if the lag is long.
+template <typename Use>
+static void stop_scan(Microscope &microscope, photons::Builder &builder, Use use) {
+  do {
+    use(builder.push(microscope.read_stopped()));
+  } while (builder.holds_marker());
+  use(builder.finish());
+}
+
 // Scans one frame with no lag set, and returns the lag to set.
 static std::optional<int64_t> measure_lag(Microscope &microscope) {
   photons::Builder builder(microscope.scan());
   photons::LagMeter meter(microscope.scan());
-  for (const auto &frame : builder.push(microscope.read_frame())) meter.add(frame);
-  for (const auto &frame : builder.push(microscope.read_to_end())) meter.add(frame);
+  auto measure = [&](const photons::Frames &frames) {
+    for (const auto &frame : frames) meter.add(frame);
+  };
+
+  measure(builder.push(microscope.read_frame()));
+  stop_scan(microscope, builder, measure);
   return meter.best_lag();
 }
 
@@ -71,11 +85,7 @@ int main(int argc, char **argv) {
   for (int frame = 1; frame <= frame_count; frame++) {
     accumulate(builder.push(microscope.read_frame(frame == 5 ? 100 : -1)));
   }
-
-  // The last frame isn't whole until the clock has reached its last marker's moved time.
-  accumulate(builder.push(microscope.read_to_end()));
-  while (builder.holds_marker()) accumulate(builder.push(microscope.read_idle()));
-  accumulate(builder.finish());
+  stop_scan(microscope, builder, accumulate);
 
   photons::Tally tally = builder.tally();
   std::printf("Accumulated %" PRId64 " frames.\n", sum.frame_count());

@@ -61,22 +61,18 @@ class Microscope {
     }
 
     frame_++;
+    ticks_stopped_ = 0;
     return out;
   }
 
-  // Stops the scan, and returns the records until the next overflow after the mirror has caught up.
-  std::vector<uint32_t> read_to_end() {
+  // Returns the records until the next overflow, with the scanner stopped and the laser still on.
+  // A lagging mirror goes on sweeping until it has caught up.
+  std::vector<uint32_t> read_stopped() {
     std::vector<uint32_t> out;
-    for (int at = 0; at < lag_ || tick_ != 0; at++) {
-      fire(at < lag_ ? glow_at(at - lag_) : Glow{0, 0}, out);
-    }
-    return out;
-  }
-
-  // Returns the records until the next overflow, once the scan has stopped.
-  std::vector<uint32_t> read_idle() {
-    std::vector<uint32_t> out;
-    while (out.empty()) fire({0, 0}, out);
+    do {
+      fire(ticks_stopped_ < lag_ ? glow_at(ticks_stopped_ - lag_) : Glow{0, 0}, out);
+      ticks_stopped_++;
+    } while (tick_ != 0);
     return out;
   }
 
@@ -111,4 +107,5 @@ class Microscope {
   std::vector<double> positions_;
   std::mt19937_64 random_{1};
   uint32_t tick_ = 0, frame_ = 0;
+  int ticks_stopped_ = 0;
 };

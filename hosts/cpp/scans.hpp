@@ -31,7 +31,9 @@ inline photons::Frames scan_frames(Microscope &microscope, int lag_ticks, int co
   };
 
   for (int i = 0; i < count; i++) push(microscope.read_frame(lost_row));
-  push(microscope.read_to_end());
+  do {
+    push(microscope.read_stopped());
+  } while (builder.holds_marker());
   EXPECT(std::ssize(frames) == count);
   return frames;
 }
