@@ -23,11 +23,11 @@ export fn Accumulator.new(width: Side, height: Side) -> Accumulator {
 
 // Adds a frame to the image. If the frame is refused, nothing changes.
 export fn Accumulator.add(edit self, frame: Frame) fails Refusal {
-  // **Kept out.** No part of a frame that lacks a row gets in.
+  // **Kept out.** No part of a flagged frame gets in, even if binning has given it every row.
   claim succeeds == (frame.is_whole() and frame.width == @width and frame.height == @rows.size)
   claim if fails { identical(self, old self) }
 
-  // All of any other frame does.
+  // All of a frame that's accepted gets in.
   claim if succeeds {
     @frames == old @frames + 1 and every line in frame.lines {
       is_sum(@row(line.row), (old self).row(line.row), line.pixels)

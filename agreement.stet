@@ -12,14 +12,18 @@ const min_part_along_rows = 0.2
 // for features.
 const min_variance = 1e-6
 
-// Totals over the pairs of parts that one shift lays on top of each other.
+// Totals over the pairs of parts that one shift lays on top of each other. In each pair, a is the
+// light from the forward row, and b is the light from the backward one.
 type Overlap {
+  // The number of pairs.
   size: Int = 0,
+  // The sums of a and of b.
   forward: F64 = 0.0,
   backward: F64 = 0.0,
+  // The sums of a² + b² and of a × b.
   squares: F64 = 0.0,
   products: F64 = 0.0,
-  // What those two would be if each row were even, at its own average.
+  // What `squares` and `products` would be if each row were even, at its own average.
   even_squares: F64 = 0.0,
   even_products: F64 = 0.0,
 }

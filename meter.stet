@@ -38,7 +38,7 @@ export fn LagMeter.new(settings: Scan) -> LagMeter {
 
 // Adds a frame to the measurement. If the frame is refused, nothing changes.
 export fn LagMeter.add(edit self, frame: Frame) fails MeterRefusal {
-  // **Kept out.** A frame that lacks a row has no effect on the answer.
+  // **Kept out.** A flagged frame has no effect on the answer.
   claim succeeds == (frame.is_whole() and frame.scan == @scan and not frame.is_binned())
   claim if fails { identical(self, old self) }
 

@@ -31,7 +31,7 @@ pub data Tally {
   received: Int = 0,
   // These are in a pixel, of a frame that was returned or of the one that's being scanned.
   placed: Int = 0,
-  // These are waiting for the next marker.
+  // These are waiting for the marker after them to take effect.
   waiting: Int = 0,
   discarded: Discards = Discards {},
   // How often a tick went back with no overflow record. Later times may be too early after that.

@@ -42,7 +42,7 @@ pub proof fn without_earlier(
   claim sums_up(pulses, photons, first, end)
 }
 
-// Nor do those after it.
+// Pulses after a span add nothing to it.
 pub proof fn without_later(
   pulses: [Pulse],
   later: [Pulse],
