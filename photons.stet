@@ -11,7 +11,7 @@ import ./record { Marker, Tick, decode, is_photon }
 import ./scan { Scan }
 import ./stretch { TimedMarker }
 import ./tally { Tally }
-import ./timebase { Time, Timebase }
+import ./timebase { Timebase }
 
 // Importing these makes their exports part of the library.
 pub type Accumulator = accumulator.Accumulator
