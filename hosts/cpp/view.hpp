@@ -45,7 +45,7 @@ class Ref {
  private:
   friend View<T>;
 
-  std::shared_ptr<const void> owner() const { return source_.data_; }
+  const auto &owner() const { return source_.data_; }
 
   const Source &source_;
   const View<T> *borrower_ = nullptr;
@@ -93,8 +93,9 @@ class View : public std::ranges::view_interface<View<T>> {
 
   std::shared_ptr<const void> owner() const { return lender_ ? lender_->owner() : owner_; }
 
-  void own(std::shared_ptr<const void> owner) const {
-    owner_ = std::move(owner);
+  template <typename Data>
+  void own(const std::shared_ptr<Data> &owner) const {
+    owner_ = owner;
     stop_borrowing();
   }
 
